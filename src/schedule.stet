@@ -1,0 +1,201 @@
+// Chooses the days for deliveries. A day here is a position in the plan, counted from 0.
+import ./water { Day, Flows, Liters, Replay, Tank }
+
+pub data Outlook {
+  tank: Tank,
+  reserve: Liters,
+  load: Liters,
+  max_loads: List<u8>,       // for each day, how many loads the tanker could bring
+  years: List<List<Flows>>,  // for each replayed year, each day's flows before any are proposed
+} where every year in years { year.size == max_loads.size }
+
+// How many loads to order for each day, and how each year goes with them.
+pub data Plan { loads: List<u8>, replays: List<Replay> }
+
+// Orders loads as late as it can, unless ordering ahead would leave the tank less short.
+pub fn plan(outlook: Outlook) -> Plan {
+  claim is_sound(result, outlook)
+
+  late = topped_up(outlook, without_loads(outlook))
+  if late.shortfall(outlook.reserve) == 0 { return late }
+  early = topped_up(outlook, stocked_up(outlook))
+  if early.shortfall(outlook.reserve) < late.shortfall(outlook.reserve) { early } else { late }
+}
+
+// Adds each load that's needed on the last day that's in time and has room, to give rain its
+// chance.
+fn topped_up(outlook: Outlook, take start: Plan) -> Plan {
+  proved require is_sound(start, outlook)
+  claim is_sound(result, outlook)
+
+  var best = start
+  var chances = List<Size>()  // The day of each load that could still be ordered, latest last.
+  for today, max_loads in outlook.max_loads {
+    invariant is_sound(best, outlook)
+
+    chances.grow_by(max_loads, today)
+    while best.is_low(today, outlook.reserve) {
+      invariant is_sound(best, outlook)
+
+      day = chances.last() else break
+      if best.changed(outlook, day, best.loads[day] + 1) is some(trial) {
+        // Rain may fill the tank between that day and this. Keep the chance for a later need.
+        if not trial.improves_on(best, today, outlook.reserve) { break }
+        best = trial
+      }
+
+      // A load that doesn't fit now never will, since more loads only raise the water.
+      _ = chances.pop()
+    }
+  }
+
+  best
+}
+
+// Orders every load that fits, and then cancels those that aren't needed. This gets a dry year's
+// water in before a wet year's storms take up the room.
+fn stocked_up(outlook: Outlook) -> Plan {
+  claim is_sound(result, outlook)
+
+  var best = without_loads(outlook)
+  for day in 0..outlook.max_loads.size {
+    invariant is_sound(best, outlook)
+
+    while best.loads[day] < outlook.max_loads[day] {
+      invariant is_sound(best, outlook)
+
+      best = best.changed(outlook, day, best.loads[day] + 1) else break
+    }
+  }
+
+  least = best.shortfall(outlook.reserve)
+  for day in 0..outlook.max_loads.size {
+    invariant is_sound(best, outlook)
+
+    while best.loads[day] > 0 {
+      invariant is_sound(best, outlook)
+
+      trial = best.changed(outlook, day, best.loads[day] - 1) else panic("less water still fits")
+      if trial.shortfall(outlook.reserve) > least { break }
+      best = trial
+    }
+  }
+
+  best
+}
+
+fn without_loads(outlook: Outlook) -> Plan {
+  claim is_sound(result, outlook)
+
+  with_loads(outlook, List.filled(outlook.max_loads.size, u8(0)))
+}
+
+// Returns the plan with this many loads on that day, or none if the tanker can't bring them or any
+// of the plan's deliveries would no longer fit. The searches change a plan only through this.
+fn Plan.changed(self, outlook: Outlook, day: Int, count: u8) -> Plan? {
+  proved require keeps_to_tanker_days(@loads, outlook.max_loads)
+  claim if result is some(changed) { is_sound(changed, outlook) }
+
+  if count > outlook.max_loads[day] { return none }
+  var loads = copy @loads
+  loads[day] = count
+  trial = with_loads(outlook, loads)
+  if trial.fits(outlook.tank.capacity) { trial } else { none }
+}
+
+pub spec fn is_sound(plan: Plan, outlook: Outlook) -> Bool {
+  is_replay_of(plan, outlook)
+    and keeps_to_tanker_days(plan.loads, outlook.max_loads)
+    and has_room(plan, outlook.tank.capacity)
+}
+
+// Whether the plan replays every year in full, from the outlook's tank, with just its own loads.
+pub spec fn is_replay_of(plan: Plan, outlook: Outlook) -> Bool {
+  plan.loads.size == outlook.max_loads.size
+    and plan.replays.size == outlook.years.size
+    and every year, replay in plan.replays {
+      is_year_of(replay, outlook.tank, outlook.years[year], plan.loads, outlook.load)
+    }
+}
+
+spec fn is_year_of(replay: Replay, tank: Tank, year: [Flows], loads: [u8], load: Liters) -> Bool {
+  replay.totals.start == tank.level
+    and replay.days.size == year.size == loads.size
+    and every i, day in replay.days {
+      water.follows(day, tank.capacity, plus_loads(year[i], loads[i], load))
+    }
+}
+
+pub spec fn keeps_to_tanker_days(loads: [u8], max_loads: [u8]) -> Bool {
+  loads.size == max_loads.size and every i, count in loads { count <= max_loads[i] }
+}
+
+// Whether, in every year, the tank can hold each proposed delivery on top of that day's rain.
+pub spec fn has_room(plan: Plan, capacity: Int) -> Bool {
+  every replay in plan.replays {
+    replay.days.size == plan.loads.size and every i, day in replay.days {
+      if plan.loads[i] > 0 { day.start + day.rain + day.delivered <= capacity }
+    }
+  }
+}
+
+fn plus_loads(flows: Flows, count: u8, load: Liters) -> Flows {
+  Flows { ..flows, delivered: flows.delivered + Int(count) * load }
+}
+
+fn with_loads(outlook: Outlook, take loads: List<u8>) -> Plan {
+  require loads.size == outlook.max_loads.size
+  claim is_replay_of(result, outlook) and result.loads == old loads
+
+  var replays = List<Replay>()
+  for year in outlook.years {
+    flows = List.filled_by(year.size, i => plus_loads(year[i], loads[i], outlook.load))
+    replays.push(water.replay(outlook.tank, flows))
+  }
+
+  Plan { loads, replays }
+}
+
+fn Plan.fits(self, capacity: Liters) -> Bool {
+  require every replay in @replays { replay.days.size == @loads.size }
+  claim result == has_room(self, capacity)
+
+  for replay in @replays {
+    for i, day in replay.days {
+      if @loads[i] > 0 and day.start + day.rain + day.delivered > capacity { return false }
+    }
+  }
+
+  true
+}
+
+// How much more water would have met the day's demand and left the reserve.
+fn shortfall(day: Day, reserve: Liters) -> Int { max(reserve - day.end, 0) + day.unmet }
+
+fn Plan.shortfall(self, reserve: Liters) -> Int {
+  @replays.sum(replay => replay.days.sum(day => shortfall(day, reserve)))
+}
+
+fn Plan.improves_on(self, other: Plan, day: Int, reserve: Liters) -> Bool {
+  any year, replay in @replays {
+    shortfall(replay.days[day], reserve) < shortfall(other.replays[year].days[day], reserve)
+  }
+}
+
+// With a reserve of 0, a day on which guests go without is still low.
+pub fn is_low(day: Day, reserve: Liters) -> Bool { shortfall(day, reserve) > 0 }
+
+fn Plan.is_low(self, day: Int, reserve: Liters) -> Bool {
+  @replays.any(replay => is_low(replay.days[day], reserve))
+}
+
+// The days that end below the reserve in any year, in order.
+pub fn Plan.low_days(self, reserve: Liters) -> List<Int> {
+  require every replay in @replays { replay.days.size == @loads.size }
+  claim every i in 0..@loads.size {
+    result.has(i)
+      == any replay in @replays { replay.days[i].end < reserve or replay.days[i].unmet > 0 }
+  }
+
+  List.filled_by(@loads.size, day => day).filter(day => @is_low(day, reserve))
+}

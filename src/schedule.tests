@@ -1,0 +1,119 @@
+// A tank of 100 liters, with a reserve of 20, loads of 50 and a demand of 10 a day.
+fn small(level: Liters, take max_loads: List<u8>, rains: [List<Liters>]) -> Outlook {
+  years = rains.map(year => year.map(rain => Flows { rain, delivered: 0, demand: 10, loss: 0 }))
+  Outlook { tank: Tank { capacity: 100, level }, reserve: 20, load: 50, max_loads, years }
+}
+
+test "nothing is ordered for a tank that ends exactly at the reserve" {
+  chosen = plan(small(50, [1, 1, 1], [[0, 0, 0]]))
+  expect chosen.loads == [0, 0, 0] and chosen.low_days(20).is_empty()
+}
+
+test "a load comes on the last tanker day that's in time" {
+  expect plan(small(50, [1, 0, 1, 0, 1], [[0, 0, 0, 0, 0]])).loads == [0, 0, 1, 0, 0]
+}
+
+test "a load comes earlier if a wet year's storm would leave no room" {
+  chosen = plan(small(50, [1, 0, 1, 0], [[0, 0, 0, 0], [0, 0, 60, 0]]))
+  expect chosen.loads == [1, 0, 0, 0] and chosen.low_days(20).is_empty()
+}
+
+test "the tank is stocked up early if a late load would block the next" {
+  outlook = small(
+    60,
+    [0, 1, 0, 0, 1, 0, 0, 0, 0, 1],
+    [[0, 0, 0, 0, 0, 0, 0, 0, 0, 0], [0, 0, 30, 0, 0, 10, 0, 0, 0, 0]],
+  )
+  expect topped_up(outlook, without_loads(outlook)).low_days(20) == [9]
+  expect plan(outlook).loads == [0, 1, 0, 0, 0, 0, 0, 0, 0, 1]
+  expect plan(outlook).low_days(20).is_empty()
+}
+
+// A generated case found this.
+test "the room that a canceled load leaves is offered to another" {
+  demands = [
+    0, 0, 0, 0, 0, 0, 21, 11, 11, 1, 11, 0, 0, 2, 0, 0, 8, 2, 21, 3, 0, 7, 5, 0, 3, 5, 26, 11,
+  ]
+  first = [
+    15, 11, 4, 38, 8, 4, 1, 0, 8, 0, 0, 3, 5, 20, 5, 17, 5, 7, 0, 11, 5, 0, 0, 11, 8, 0, 11, 0,
+  ]
+  second = [
+    0, 0, 35, 11, 0, 38, 11, 11, 0, 8, 4, 11, 11, 4, 0, 3, 5, 0, 0, 0, 0, 0, 0, 0, 0, 0, 0, 0,
+  ]
+  years = [first, second].map(rains => {
+    List.filled_by(28, i => Flows { rain: rains[i], delivered: 0, demand: demands[i], loss: 0 })
+  })
+
+  var max_loads = List.filled(28, u8(0))
+  for day in [1, 15, 17, 22, 22, 26] { max_loads[day] += 1 }
+  tank = Tank { capacity: 100, level: 0 }
+  expect plan(Outlook { tank, reserve: 20, load: 5, max_loads, years }).low_days(20) == [0, 1]
+}
+
+test "a load that misses by a liter in one year waits, and the low days are named" {
+  expect plan(small(20, [1, 0, 1], [[0, 0, 0], [30, 0, 0]])).loads == [1, 0, 0]
+
+  chosen = plan(small(20, [1, 0, 1], [[0, 0, 0], [31, 0, 0]]))
+  expect chosen.loads == [0, 0, 1] and chosen.low_days(20) == [0, 1]
+}
+
+test "a day gets several loads if it needs them and the tanker can bring them" {
+  outlook = Outlook { ..small(20, [9, 0, 0], [[0, 0, 0]]), load: 15 }
+  expect plan(outlook).loads == [2, 0, 0]
+}
+
+test "no load is bought that rain would make useless" {
+  var outlook = small(40, [1, 0, 0], [[0, 90, 0]])
+  outlook.years[0][2].demand = 85
+  expect plan(outlook).loads == [0, 0, 0] and plan(outlook).low_days(20) == [2]
+}
+
+test "with no reserve, running dry still calls for a load" {
+  outlook = Outlook { ..small(15, [1, 1], [[0, 0]]), reserve: 0 }
+  expect plan(outlook).loads == [0, 1]
+}
+
+type Small = Int where 0 <= it <= 40
+type Loads = u8 where it <= 2
+data Drawn { max_loads: Loads, demand: Small, rains: [Small; 2] }
+
+// Returns each day's shortfall over both years, or none if a load doesn't fit.
+fn model(level: Int, load: Int, days: [Drawn], loads: [u8]) -> List<Int>? {
+  var short = List.filled(days.size, 0)
+  for year in 0..2 {
+    var liters = level
+    for i, day in days {
+      liters += day.rains[year] + loads[i] * load
+      if liters > 100 and loads[i] > 0 { return none }
+      liters = min(liters, 100) - day.demand
+      short[i] += max(20 - liters, 0)
+      liters = max(liters, 0)
+    }
+  }
+
+  short
+}
+
+test "loads fit, low days are named, and no further load would cure one" (
+  level: Small,
+  load: Small,
+  days: List<Drawn>,
+) {
+  years = [0, 1].map(year => {
+    days.map(day => Flows { rain: day.rains[year], delivered: 0, demand: day.demand, loss: 0 })
+  })
+
+  max_loads = days.map(day => u8(day.max_loads))
+  chosen =
+    plan(Outlook { tank: Tank { capacity: 100, level }, reserve: 20, load, max_loads, years })
+  short = model(level, load, days, chosen.loads) else panic("a load doesn't fit")
+  low = chosen.low_days(20)
+  expect low == List.filled_by(days.size, i => i).filter(i => short[i] > 0)
+
+  for i, day in days {
+    if chosen.loads[i] == day.max_loads { continue }
+    var more = copy chosen.loads
+    more[i] += 1
+    if model(level, load, days, more) is some(after) { expect low.all(at => after[at] > 0) }
+  }
+}

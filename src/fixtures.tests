@@ -1,0 +1,17 @@
+// What several modules' tests share.
+import json
+import time { Date }
+import ./setup { Setup }
+
+pub fn date(text: Str) -> Date { Date.parse(text) else panic("that isn't a date") }
+
+// A tank of 30,000 liters. A centimeter in it is 100 liters, and so is a millimeter of rain.
+pub const house_json = `
+  {
+    "shape": {"box": {"length_cm": 400, "width_cm": 250, "depth_cm": 300}},
+    "roof_m2": 125, "runoff_percent": 80, "reserve_liters": 3000,
+    "tanker": {"load_liters": 10000, "weekdays": ["tue", "fri"]}
+  }
+  `
+
+pub fn house() -> Setup { json.decode_strict<Setup>(house_json) }

@@ -1,6 +1,7 @@
 // What several modules' tests share.
 import json
 import time { Date }
+import ./logbook { Files, Logbook }
 import ./setup { Setup }
 
 pub fn date(text: Str) -> Date { Date.parse(text) else panic("that isn't a date") }
@@ -15,3 +16,15 @@ pub const house_json = `
   `
 
 pub fn house() -> Setup { json.decode_strict<Setup>(house_json) }
+
+// Reads a logbook for that house on 2026-06-01. Each text has a file's rows, with spaces between.
+pub fn log_of(readings: Str, bookings: Str = "", deliveries: Str = "", rain: Str = "") -> Logbook {
+  files = Files {
+    readings: "date,depth_cm {readings}".replace(" ", "\n"),
+    bookings: "arrive,depart,guests {bookings}".replace(" ", "\n"),
+    deliveries: "date,liters {deliveries}".replace(" ", "\n"),
+    rain: "date,mm {rain}".replace(" ", "\n"),
+  }
+
+  Logbook.parse(files, house(), date("2026-06-01"))
+}

@@ -1,0 +1,77 @@
+// Works out how much water left the tank between each reading and the next.
+import time { Date }
+import ./logbook { Logbook, Reading }
+import ./setup { Setup }
+import ./water { Liters }
+
+// A reading in liters. The truth may be `doubt` liters more or less.
+pub data Sounding { date: Date, liters: Liters, doubt: Liters }
+
+pub data Period { from: Sounding, to: Sounding, guest_nights: Int, rain: Int, delivered: Int }
+
+pub fn Period.days(self) -> Int { time.days_between(@from.date, @to.date) }
+
+// The water that was used or lost.
+pub fn Period.drawn(self) -> Int { @from.liters + @rain + @delivered - @to.liters }
+
+// Why two readings can't show what was drawn between them.
+pub table Reason | words: Str {
+  unknown_rain   | "rain.csv doesn't cover it"
+  overflow       | "rain may have overflowed"
+  empty          | "the tank may have run dry"
+}
+
+pub data Skipped { from: Date, to: Date, reason: Reason }
+
+// Both lists are in order, and together they cover the first reading to the last.
+pub data History { periods: List<Period> = [], skipped: List<Skipped> = [] }
+
+pub fn history(log: Logbook, house: Setup) -> History {
+  var found = History {}
+  for i in 1..log.readings.size {
+    from = sounding(log.readings[i - 1], house)
+    to = sounding(log.readings[i], house)
+    period = measure(from, to, log, house.shape.capacity()) catch reason {
+      found.skip(Skipped { from: from.date, to: to.date, reason })
+      continue
+    }
+
+    found.periods.push(period)
+  }
+
+  found
+}
+
+fn History.skip(edit self, next: Skipped) {
+  if edit @skipped.last() is some(last) and last.to == next.from and last.reason == next.reason {
+    last.to = next.to
+  } else {
+    @skipped.push(next)
+  }
+}
+
+fn sounding(reading: Reading, house: Setup) -> Sounding {
+  liters = house.shape.liters_at(reading.depth_cm)
+  least = house.shape.liters_at(reading.depth_cm - house.dipstick_error_cm)
+  most = house.shape.liters_at(reading.depth_cm + house.dipstick_error_cm)
+  Sounding { date: reading.date, liters, doubt: max(most - liters, liters - least) }
+}
+
+fn measure(from: Sounding, to: Sounding, log: Logbook, capacity: Liters) -> Period {
+  if from.liters <= from.doubt or to.liters <= to.doubt { fail Reason.empty }
+
+  var period = Period { from, to, guest_nights: 0, rain: 0, delivered: 0 }
+  for date in logbook.dates_until(from.date, to.date) {
+    rain = log.rain_on(date) else fail Reason.unknown_rain
+    period.rain += rain
+    period.delivered += log.deliveries_on(date).sum()
+    period.guest_nights += log.guests_on(date)
+
+    // The use isn't known yet, so suppose that there was none. A logged delivery is what went into
+    // the tank, so only rain can spill.
+    highest = from.liters + period.rain + period.delivered
+    if rain > 0 and highest > capacity { fail Reason.overflow }
+  }
+
+  period
+}

@@ -1,0 +1,35 @@
+import ./fixtures { date, house, log_of }
+
+test "a period has what happened on its first date, and not on its last" {
+  log = log_of(
+    "2026-05-01,100 2026-05-08,120",
+    bookings: "2026-04-28,2026-05-03,2 2026-05-07,2026-05-10,3",
+    deliveries: "2026-05-01,4000 2026-05-08,9000",
+    rain: "2026-05-01,5 2026-05-08,7",
+  )
+  [period] = history(log, house()).periods else panic("there's one period")
+  expect (period.days(), period.guest_nights, period.drawn(), period.to.doubt) == (7, 7, 2500, 100)
+}
+
+test "periods that can't be measured are set aside, with the reason" {
+  log = log_of(
+    "2026-05-01,290 2026-05-02,290 2026-05-03,295 2026-05-04,0 2026-05-05,50 2026-05-09,40",
+    rain: "2026-05-01,10 2026-05-02,10.1 2026-05-07,0",
+  )
+  found = history(log, house())
+  expect found.periods.map(period => period.drawn()) == [1000]
+  expect found.skipped == [
+    Skipped { from: date("2026-05-02"), to: date("2026-05-03"), reason: :overflow },
+    Skipped { from: date("2026-05-03"), to: date("2026-05-05"), reason: :empty },
+    Skipped { from: date("2026-05-05"), to: date("2026-05-09"), reason: :unknown_rain },
+  ]
+}
+
+test "a delivery that needed the week's use to make room is still measured" {
+  log = log_of(
+    "2026-05-01,250 2026-05-08,280",
+    deliveries: "2026-05-07,10000",
+    rain: "2026-05-01,0 2026-05-07,0",
+  )
+  expect history(log, house()).periods.map(period => period.drawn()) == [7000]
+}

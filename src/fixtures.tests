@@ -2,6 +2,7 @@
 import json
 import time { Date }
 import ./logbook { Files, Logbook }
+import ./periods { Period, Sounding }
 import ./setup { Setup }
 
 pub fn date(text: Str) -> Date { Date.parse(text) else panic("that isn't a date") }
@@ -27,4 +28,19 @@ pub fn log_of(readings: Str, bookings: Str = "", deliveries: Str = "", rain: Str
   }
 
   Logbook.parse(files, house(), date("2026-06-01"))
+}
+
+// Dry periods of `days` days each, one after another from 2026-01-01. Each has so many guests a
+// night, and so many liters drawn in all.
+pub fn periods_of(days: Int, draws: [(Int, Int)]) -> List<Period> {
+  var made = List<Period>()
+  var from = Sounding { date: date("2026-01-01"), liters: 10_000_000, doubt: 100 }
+  for (guests, liters) in draws {
+    end = Date.from_day_number(from.date.day_number() + days)
+    to = Sounding { ..from, date: end, liters: from.liters - liters }
+    made.push(Period { from, to, guest_nights: guests * days, rain: 0, delivered: 0 })
+    from = to
+  }
+
+  made
 }

@@ -1,0 +1,56 @@
+import ./fixtures { periods_of }
+import ./regression { Line }
+
+test "rough readings give the least squares line" {
+  measured = periods_of(1, [(0, 50), (2, 260), (4, 540), (6, 750)])
+  expect estimate(measured) == Usage { per_guest: 119, loss: 43, periods_kept: 4 }
+}
+
+test "a long period counts for more than a short one" {
+  measured = periods_of(9, [(0, 360)]) + periods_of(1, [(0, 140), (10, 1050)])
+  expect estimate(measured) == Usage { per_guest: 100, loss: 50, periods_kept: 3 }
+}
+
+type Week = Int where 0 <= it < 9
+
+test "one leak or one misread dipstick isn't blamed on the guests" (
+  per_guest: u8,
+  loss: u8,
+  week: Week,
+  excess: u16,
+  is_misread: Bool,
+) {
+  var draws = [0, 2, 5, 9, 12, 11, 7, 3, 1].map(guests => (guests, 7 * (guests * per_guest + loss)))
+  missing = 4000 + Int(excess)  // This is more than the busiest week may ordinarily be off by.
+  draws[week].1 += missing
+  if is_misread and week < 8 { draws[week + 1].1 -= missing }
+  found = estimate(periods_of(7, draws))
+  expect found.per_guest == per_guest and found.loss == loss
+}
+
+test "the loss is never less than nothing" {
+  measured = periods_of(1, [(2, 180), (4, 400), (6, 620)])
+  expect estimate(measured) == Usage { per_guest: 101, loss: 0, periods_kept: 3 }
+}
+
+fn refusal(draws: [(Int, Int)]) -> Text {
+  _ = estimate(periods_of(1, draws)) catch e { return e.message }
+  "it wasn't refused"
+}
+
+test "a log that can't separate use from loss is refused" {
+  expect refusal([(0, 40), (5, 640)]).ends_with("the log has 2")
+  expect refusal([(5, 600), (5, 640), (5, 700)]).contains("busier and quieter")
+  expect refusal([(0, 900), (2, 700), (4, 500)]).contains("implies -100 L a guest and 900 L")
+}
+
+test "nothing is made of a missing or senseless answer from Python" {
+  Regression.fit.answer_next(
+    each(
+      :timed_out,
+      :ok(Line { per_guest: F64.infinity(), loss: 0.0, kept: 3 }),
+      :ok(Line { per_guest: 100.0, loss: -5.0, kept: 3 }),
+    )
+  )
+  expect refusal([(0, 40), (1, 140), (2, 240)]).starts_with("can't estimate the use")
+}

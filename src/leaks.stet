@@ -1,0 +1,115 @@
+// Points out the periods whose readings the estimated use doesn't explain.
+import ./periods { Period }
+import ./usage { Usage }
+
+pub type Kind =
+  | leak     // water went missing
+  | gain     // there's more water than there should be
+  | misread  // a leak and a gain cancel out, so the reading between them is probably wrong
+
+// `missing` is negative for a gain. For a misreading, the period ends at the doubtful reading.
+pub data Finding { kind: Kind, period: Period, missing: Int }
+
+pub fn Finding.per_day(self) -> Int {
+  @missing.mul_div(1, @period.days(), :half_up) else panic("a period lasts at least a day")
+}
+
+// A slow leak can hide in the dipstick's error from one day to the next, so periods that look
+// ordinary are also judged together, this many days at a time.
+const stretch_days = 7
+
+// The findings are in order. Leaks in a row are joined into one, and so are gains.
+pub fn find(measured: [Period], rates: Usage) -> List<Finding> {
+  var found = List<Finding>(), next = 0
+  var ordinary_since = 0  // No period from this one on is part of a finding yet.
+  while next < measured.size {
+    period = measured[next]
+    next += 1
+    if measured.get(next) is some(after) and is_misread(period, after, rates) {
+      found.push(Finding { kind: :misread, period, missing: missing(period, rates) })
+      next += 1
+    } else {
+      stretch = last_stretch(measured[ordinary_since..next])
+      finding = judge(period, rates) else judge(stretch, rates) else continue
+      add(edit found, finding)
+    }
+
+    ordinary_since = next
+  }
+
+  found
+}
+
+// The latest leak, unless the readings since then show that it has stopped.
+pub fn ongoing(found: [Finding], measured: [Period], rates: Usage) -> Finding? {
+  leak = try found.last_where(finding => finding.kind == :leak)
+  since = measured.filter(period => period.from.date >= leak.period.to.date)
+  days = since.sum(period => period.days())
+  lost = since.sum(period => missing(period, rates))
+  expected = leak.per_day() * days
+
+  // After a week, go by which is nearer, the leak's rate or none. Sooner, the gap has to be plain.
+  has_stopped = if days >= stretch_days {
+    2 * lost < expected
+  } else {
+    expected - lost > since.sum(period => allowance(period, rates))
+  }
+
+  if has_stopped { none } else { leak }
+}
+
+fn missing(period: Period, rates: Usage) -> Int {
+  period.drawn() - rates.per_guest * period.guest_nights - rates.loss * period.days()
+}
+
+// How much may go missing, or turn up, with nothing wrong.
+fn allowance(period: Period, rates: Usage) -> Int {
+  by_guests = rates.per_guest * period.guest_nights * usage.variation_percent / 100
+  by_rounding = (period.days() + period.guest_nights).ceil_div(2)  // The rates are whole liters.
+  usage.doubt(period) + by_guests + by_rounding
+}
+
+fn judge(period: Period, rates: Usage) -> Finding? {
+  liters = missing(period, rates)
+  if liters.abs() <= allowance(period, rates) { return none }
+  Finding { kind: if liters > 0 { :leak } else { :gain }, period, missing: liters }
+}
+
+fn is_misread(first: Period, second: Period, rates: Usage) -> Bool {
+  (some(a), some(b)) = (judge(first, rates), judge(second, rates)) else return false
+  both = joined(first, second) else return false
+  a.kind != b.kind and judge(both, rates) is none
+}
+
+// Returns none unless the second starts where the first ends.
+fn joined(first: Period, second: Period) -> Period? {
+  if first.to != second.from { return none }
+  Period {
+    from: first.from,
+    to: second.to,
+    guest_nights: first.guest_nights + second.guest_nights,
+    rain: first.rain + second.rain,
+    delivered: first.delivered + second.delivered,
+  }
+}
+
+fn last_stretch(measured: [Period]) -> Period {
+  var stretch = measured[measured.size - 1]
+  for earlier in reverse measured[..measured.size - 1] {
+    if stretch.days() >= stretch_days { break }
+    stretch = joined(earlier, stretch) else break
+  }
+
+  stretch
+}
+
+fn add(edit found: List<Finding>, finding: Finding) {
+  if edit found.last() is some(last)
+      and last.kind == finding.kind
+      and joined(last.period, finding.period) is some(both) {
+    last.period = both
+    last.missing += finding.missing
+  } else {
+    found.push(finding)
+  }
+}

@@ -1,0 +1,55 @@
+import ./fixtures { periods_of }
+
+const rates = Usage { per_guest: 100, loss: 40, periods_kept: 9 }
+
+// Periods with two guests, in each of which so many more liters are drawn than the rates explain.
+fn with_excess(days: Int, excess: [Int]) -> List<Period> {
+  periods_of(days, excess.map(liters => (2, 240 * days + liters)))
+}
+
+fn described(measured: [Period]) -> List<Text> {
+  find(measured, rates)
+    .map(it => "{it.kind.name} {it.period.from.date.day}-{it.period.to.date.day} {it.missing}")
+}
+
+test "a week may be off by 200 for the dipstick, 210 for the guests and 11 for rounding" {
+  expect described(with_excess(7, [421, 0, -421])).is_empty()
+  expect described(with_excess(7, [422, 0, -422])) == ["leak 1-8 422", "gain 15-22 -422"]
+}
+
+test "leaks in a row are one leak, unless there's an unmeasured time between them" {
+  weeks = with_excess(7, [0, 1000, 2000, 3000])
+  expect described(weeks) == ["leak 8-29 6000"]
+  expect described([weeks[1], weeks[3]]) == ["leak 8-15 1000", "leak 22-29 3000"]
+}
+
+test "water that comes back at the next reading was a misreading" {
+  expect described(with_excess(7, [0, 2000, -1900, 0])) == ["misread 8-15 2000"]
+  expect described(with_excess(7, [-2000, 2000])) == ["misread 1-8 -2000"]
+  expect described(with_excess(7, [5000, -1000])) == ["leak 1-8 5000", "gain 8-15 -1000"]
+}
+
+test "a slow leak is found in daily readings, though no one day shows it" {
+  expect described(with_excess(1, [100; 6])) == ["leak 1-7 600"]
+}
+
+type Error = Int where -100 <= it <= 100
+
+test "readings that are within the dipstick's error raise no alarm" (errors: List<Error>) {
+  excess = List.filled_by(max(errors.size - 1, 0), i => errors[i] - errors[i + 1])
+  expect described(with_excess(each(1, 3, 7), excess)).is_empty()
+}
+
+fn ongoing_rate(days: Int, excess: [Int]) -> Int? {
+  measured = with_excess(days, excess)
+  ongoing(find(measured, rates), measured, rates)?.per_day()
+}
+
+test "a leak goes on until the readings show that it has stopped" {
+  expect ongoing_rate(7, [0, 0]) is none
+  expect ongoing_rate(7, [0, 700]) == 100
+  expect ongoing_rate(7, [700, 400]) == 100
+  expect ongoing_rate(7, [700, 0]) is none
+  expect ongoing_rate(1, [100, 100, 100, 0]) == 100
+  expect ongoing_rate(1, [2000, 0]) is none
+}

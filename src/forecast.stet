@@ -1,0 +1,90 @@
+// Sets the coming bookings against each past year's rain, ready for scheduling.
+import time { Date }
+import ./logbook { Logbook }
+import ./problem { Problem }
+import ./schedule { Outlook }
+import ./setup { Setup }
+import ./water { Flows, Liters, Tank }
+
+// `loss` is in liters a day, with any leak. With no `until`, the plan ends with the bookings.
+pub data Request { today: Date, until: Date?, per_guest: Liters, loss: Int }
+
+// A year that can't be replayed, and the first of its days whose rain isn't known.
+pub data Gap { year: Int, date: Date }
+
+pub data Forecast {
+  outlook: Outlook,
+  dates: List<Date>,  // for each of the outlook's days
+  years: List<Int>,   // for each of the outlook's years, the one in which its rain starts
+  gaps: List<Gap>,
+}
+
+// The forecast starts on the morning of the last reading, which is the last that's known for sure.
+pub fn forecast(log: Logbook, house: Setup, request: Request) -> Forecast {
+  reading = log.last_reading()
+  dates = reading.date.through(last_day(log, request))
+  dry = dates.map(date => Flows {
+    rain: 0,
+    delivered: log.deliveries_on(date).sum(),
+    demand: daily_liters(request.per_guest * log.guests_on(date), date),
+    loss: daily_liters(request.loss, date),
+  })
+
+  var years = List<Int>(), flows = List<List<Flows>>(), gaps = List<Gap>()
+  for year in log.rain_years().filter(year => year < reading.date.year) {
+    rains = rain_as_in(year, dates, log) catch gap {
+      gaps.push(gap)
+      continue
+    }
+
+    years.push(year)
+    flows.push(List.filled_by(dates.size, i => Flows { ..dry[i], rain: rains[i] }))
+  }
+
+  if years.is_empty() {
+    span = "{reading.date} to {dates[dates.size - 1]}"
+    fail Problem { message: "rain.csv has no past year to replay for all of {span}" }
+  }
+
+  outlook = Outlook {
+    tank: Tank { capacity: house.shape.capacity(), level: house.shape.liters_at(reading.depth_cm) },
+    reserve: house.reserve_liters,
+    load: house.tanker.load_liters,
+    max_loads: dates.map(date => {
+      house.tanker.free_loads(date, request.today, log.deliveries_on(date).size)
+    }),
+    years: flows,
+  }
+
+  Forecast { outlook, dates, years, gaps }
+}
+
+fn last_day(log: Logbook, request: Request) -> Date {
+  if request.until is some(until) {
+    if until < request.today { fail Problem { message: "--until is before today" } }
+    return until
+  }
+
+  depart = log.bookings.map(stay => stay.depart).filter(date => date > request.today).max()
+    else fail Problem {
+      message: "there are no coming bookings, so say how far to plan with --until",
+    }
+
+  Date.from_day_number(depart.day_number() - 1)
+}
+
+fn daily_liters(amount: Int, date: Date) -> Liters {
+  Liters.of(amount) else fail Problem { message: "no cistern could supply {amount} L on {date}" }
+}
+
+// The rain for each date: its own if that's already recorded, or else the past year's.
+fn rain_as_in(year: Int, dates: [Date], log: Logbook) -> List<Liters> {
+  start = dates[0].plus_months(12 * (year - dates[0].year)) else panic("the year is in the log")
+  var rains = List<Liters>()
+  for i, date in dates {
+    past = Date.from_day_number(start.day_number() + i)
+    rains.push(log.rain_on(date) else log.rain_on(past) else fail Gap { year, date: past })
+  }
+
+  rains
+}

@@ -1,8 +1,9 @@
 """Separates use per guest from steady loss, for regression.stet.
 
-Least squares alone would blame a leak on the guests. So a line made of medians, which a few wild
-periods can't move, first picks out the ordinary periods, and the regression runs on those.
+Least squares alone would blame a leak on the guests. So a rough line, which a few wild periods
+can't move, first picks out the ordinary periods, and the regression runs on those.
 """
+from itertools import combinations
 from statistics import linear_regression, median
 
 from stet import Line
@@ -10,8 +11,11 @@ from stet import Line
 # Two periods only say something about the slope if they differ by this many guests a night.
 MIN_SPREAD = 1.0
 
-# Each period is compared with about this many others, so that decades of readings stay quick.
-PARTNERS = 200
+# Pairs are made with about this many of the periods, so that decades of readings stay quick.
+PARTNERS = 40
+
+# A rough line is judged by about this many.
+JUDGES = 1000
 
 
 def fit(samples, variation):
@@ -19,7 +23,30 @@ def fit(samples, variation):
     if rough is None:
         return None
 
-    kept = ordinary(samples, rough, variation)
+    # No line is surer than the typical sample, and even a perfect dipstick rounds to a liter.
+    least_doubt = max(1, median(s.doubt for s in samples))
+    doubt_per_guest = variation * abs(rough.per_guest)
+
+    def distance(sample, line):
+        """How far a sample is from a line, where 1 is as far as it may ordinarily be."""
+        allowed = max(sample.doubt, least_doubt) + doubt_per_guest * sample.guests
+        return abs(sample.liters - line.per_guest * sample.guests - line.loss) / allowed
+
+    # A leak that lasts through the busy weeks tilts even the medians. So other lines compete, by a
+    # score in which a far sample counts for no more than a near miss.
+    judges = spread_out(samples, JUDGES)
+    best = min(
+        [rough, *lines_through_pairs(samples)],
+        key=lambda line: sum(min(distance(s, line), 1) ** 2 for s in judges),
+    )
+
+    # If the readings are rougher than the owner thinks, go by how rough they are.
+    limit = max(1, 3 * median(distance(s, best) for s in samples))
+    kept = [s for s in samples if distance(s, best) <= limit]
+    return least_squares(kept)
+
+
+def least_squares(kept):
     if max(s.guests for s in kept) - min(s.guests for s in kept) < MIN_SPREAD:
         return None
 
@@ -35,8 +62,7 @@ def fit(samples, variation):
 
 def median_line(samples):
     """Siegel's repeated medians. Returns None if no two periods are far enough apart."""
-    ordered = sorted(samples, key=lambda s: s.guests)
-    partners = ordered[: -1 : len(ordered) // PARTNERS + 1] + ordered[-1:]
+    partners = spread_out(samples, PARTNERS)
     slopes = []
     for sample in samples:
         to_others = [
@@ -54,16 +80,17 @@ def median_line(samples):
     return Line(per_guest, loss, len(samples))
 
 
-def ordinary(samples, line, variation):
-    """The samples that are near the line, which are always at least half of them."""
-    # The line is no surer than the typical sample, and even a perfect dipstick rounds to a liter.
-    least_doubt = max(1, median(s.doubt for s in samples))
+def lines_through_pairs(samples):
+    for quiet, busy in combinations(spread_out(samples, PARTNERS), 2):
+        if busy.guests - quiet.guests >= MIN_SPREAD:
+            per_guest = (busy.liters - quiet.liters) / (busy.guests - quiet.guests)
+            loss = quiet.liters - per_guest * quiet.guests
+            if per_guest >= 0 and loss >= 0:
+                yield Line(per_guest, loss, 2)
 
-    def distance(sample):
-        use = line.per_guest * sample.guests
-        allowed = max(sample.doubt, least_doubt) + variation * abs(use)
-        return abs(sample.liters - use - line.loss) / allowed
 
-    # If the readings are rougher than the owner thinks, go by how rough they are.
-    limit = max(1, 3 * median(map(distance, samples)))
-    return [s for s in samples if distance(s) <= limit]
+def spread_out(samples, count):
+    """Up to about `count` samples, evenly from the quietest to the busiest, which are both in."""
+    ordered = sorted(samples, key=lambda s: s.guests)
+    step = len(ordered) // count + 1
+    return ordered[:-1:step] + ordered[-1:]

@@ -28,6 +28,12 @@ test "one leak or one misread dipstick isn't blamed on the guests" (
   expect found.per_guest == per_guest and found.loss == loss
 }
 
+test "a leak that lasts through the busiest weeks isn't blamed on the guests" {
+  var draws = [1, 3, 2, 5, 4, 7, 6, 9, 8, 9].map(guests => (guests, 7 * (guests * 110 + 35)))
+  for week in 6..10 { draws[week].1 += 7 * 400 }
+  expect estimate(periods_of(7, draws)) == Usage { per_guest: 110, loss: 35, periods_kept: 6 }
+}
+
 test "the loss is never less than nothing" {
   measured = periods_of(1, [(2, 180), (4, 400), (6, 620)])
   expect estimate(measured) == Usage { per_guest: 101, loss: 0, periods_kept: 3 }

@@ -1,27 +1,34 @@
 // cistern FOLDER
 //
-// Reads the owner's files, and prints the report.
+// Reads the owner's files, and prints the report. It exits with 1 if any day falls below the
+// reserve, and with 2 if there's no plan.
 import cli
 import io
 import json
 import system
 import time { Date }
 import zone
+import ./forecast { Request }
 import ./leaks
 import ./logbook { Files, Logbook }
 import ./periods
 import ./problem { Problem }
 import ./report
+import ./schedule
 import ./setup { Setup }
 import ./usage
 
 // Estimates a guesthouse's water use, and plans its tanker deliveries.
 data Options {
-  folder: cli.File,  // has cistern.json, readings.csv, bookings.csv, deliveries.csv and rain.csv
-  today: Date?,      // plan as if it were this date
+  folder: cli.File,   // has cistern.json, readings.csv, bookings.csv, deliveries.csv and rain.csv
+  today: Date?,       // plan as if it were this date
+  until: Date?,       // plan to this date, instead of the last booked night
+  leak_mended: Bool,  // don't assume that the latest leak goes on
 }
 
-Options is cli.Cli { folder as "FOLDER", today as "--today DATE" }
+Options is cli.Cli {
+  folder as "FOLDER", today as "--today DATE", until as "--until DATE"
+}
 
 fn main() -> u8 {
   options = cli.read<Options>("cistern") catch e { return cli.report(e) }
@@ -43,9 +50,23 @@ fn run(options: Options) -> u8 {
   rates = usage.estimate(history.periods)
   findings = leaks.find(history.periods, rates)
 
-  sections = [report.estimate(rates, history), report.findings(findings, history)]
+  leak = if options.leak_mended { none } else { leaks.ongoing(findings, history.periods, rates) }
+  loss = rates.loss + (leak?.per_day() else 0)
+  request = Request { today, until: options.until, per_guest: rates.per_guest, loss }
+  coming = forecast.forecast(log, house, request)
+  plan = schedule.plan(coming.outlook)
+
+  sections = [
+    report.estimate(rates, history),
+    report.findings(findings, history),
+    report.assumptions(coming, leak),
+    report.booked(coming, plan),
+    report.proposed(coming, plan),
+    report.replays(coming, plan),
+    report.low_days(coming, plan),
+  ]
   io.write_stdout(sections.filter(text => not text.is_empty()).join("\n"))
-  0
+  if plan.low_days(house.reserve_liters).is_empty() { 0 } else { 1 }
 }
 
 fn local_date() -> Date {

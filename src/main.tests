@@ -50,8 +50,68 @@ test "the whole report" with scenarios {
     Leaks
       2026-05-18 to 2026-05-25: POSSIBLE LEAK. 2,100 L is missing, or 300 L a day.
 
+    Plan for 2026-06-01 to 2026-06-10
+      The last reading was 6,000 L, in a tank of 30,000 L.
+      The reserve is 3,000 L.
+
+    Deliveries to order
+      date            loads  liters  least room
+      Tue 2026-06-02      1  10,000      24,840
+
+    Replays with those deliveries, in liters
+      rain of  start   rain  tanker    use  loss  overflow  remaining
+      2024     6,000      0  10,000  8,000   400         0      7,600
+      2025     6,000  5,000  10,000  8,000   400         0     12,600
+
+    Days below the reserve
+      None, in any replayed year.
+
     """
   with_house(() => { expect run_command(command) == CommandResult { stdout } })
+}
+
+test "a wet year's storm blocks the load, so the dry year's low days are named" with scenarios {
+  ending = """
+    Days below the reserve
+      date            lowest  guests lack  with the rain of
+      Thu 2026-06-04   2,640            0  2024
+      Fri 2026-06-05   1,800            0  2024
+      Sat 2026-06-06     960            0  2024
+      Sun 2026-06-07     120            0  2024
+      Mon 2026-06-08       0          720  2024
+      No tanker day was found that's in time for these and has room in every year.
+
+    """
+  with_house(() => {
+    write_file("house/rain.csv", rain + "2025-06-02,200\n")
+    ended = run_command("{command} --until 2026-06-08")
+    expect ended.exit_code == 1 and ended.stdout.contains("Deliveries to order\n  None.")
+    expect ended.stdout.last_bytes(ending.size) == ending
+  })
+}
+
+test "an arranged delivery is counted, with a warning if it may not fit" with scenarios {
+  (amount, line) = each(
+    (24_840, "Tue 2026-06-02: 24,840 L.\n"),
+    (24_841, "Tue 2026-06-02: 24,841 L. MAY NOT FIT: one year has room for 24,840 L.\n"),
+  )
+  with_house(() => {
+    write_file("house/deliveries.csv", "date,liters\n2026-06-02,{amount}")
+    printed = run_command(command).stdout
+    expect printed.contains(line) and printed.contains("Deliveries to order\n  None.")
+  })
+}
+
+test "a leak in the latest period is planned for, until it's mended" with scenarios {
+  with_house(() => {
+    write_file("house/readings.csv", readings.replace("06-01,60", "06-01,39"))
+    leaking = run_command(command)
+    expect leaking.stdout.contains("The leak of 300 L a day is assumed to go on.")
+    expect leaking.exit_code == 1 and leaking.stdout.contains("8,000  3,400")
+
+    mended = run_command("{command} --leak-mended")
+    expect mended.exit_code == 0 and mended.stdout.contains("8,000   400")
+  })
 }
 
 test "a misreading, and a time that couldn't be checked, are named" with scenarios {

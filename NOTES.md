@@ -4,7 +4,8 @@
 - **What if a dry year needs a load that a wet year has no room for?** The spec says that a delivery
   must fit in every year, so the load isn't proposed, and the dry year's low days are named.
 - **Should the plan assume that a leak goes on?** The spec doesn't say. Running dry is the worse
-  mistake, so a leak that lasts to the latest measured period is added to the daily loss.
+  mistake, so the latest leak is added to the daily loss until later readings show that it has
+  stopped, or the owner says that it's mended.
 - **Does the tanker sell part loads?** We assume that it doesn't.
 
 ## Rules that must always hold
@@ -16,3 +17,28 @@
 4. A delivery is only proposed for a day when the tanker can come.
 5. Every day that falls below the reserve, in any replayed year, is named.
 6. One leak or one misread dipstick isn't blamed on the guests, and the leak is pointed out.
+
+## Other rules
+- Each day, rain comes first, then the tanker, then the loss, and then the guests' use. A day is low
+  if it ends below the reserve, or if guests go without.
+- A period between readings is set aside, and named, if its rain is unknown, if its rain would have
+  overflowed with nothing drawn, or if the tank reads as empty at either end.
+- An estimate takes three measured periods, of which two differ by a guest a night. Periods far from
+  the rest are left out of it, and longer ones count for more.
+- Rates are whole liters. A negative use per guest is refused, and a negative loss is fitted again
+  as no loss.
+- A period suggests a leak if more is missing than the dipstick's error at both ends, 15% of the
+  guests' use, 15% of the rain and rounding explain. Short periods are also judged a week at a time.
+  A leak that's there for most of the log shows as steady loss.
+- As much too much water is reported as a gain. A leak beside a gain that cancels it is reported as
+  a doubtful reading.
+- Loads are ordered as late as they can be, unless ordering earlier leaves the tank less short.
+- An arranged delivery takes one of its day's loads. If it may not fit, even because of a proposed
+  one before it, the report warns of that.
+- Rain that's recorded since the last reading is used in every replay. A replay is named for the
+  year in which its rain starts. A year with a day of unknown rain is left out, and named.
+- If two rows of rain.csv are more than 365 days apart, the days between them are unknown, not dry.
+- Readings and rain are refused if they're dated after today or a date is repeated. So is a reading
+  that's above the overflow by more than the dipstick's error.
+- Numbers are refused beyond 10,000 cm, 500,000 m2, 2,000 mm in a day, a billion liters, 65,535
+  guests in a booking and 255 loads in a day.

@@ -16,6 +16,14 @@ pub data Plan { loads: List<u8>, replays: List<Replay> }
 pub fn plan(outlook: Outlook) -> Plan {
   claim is_sound(result, outlook)
 
+  // Every liter that the owner pays for is replayed, and none spills on the day of an order.
+  claim every year, replay in result.replays {
+    every i, day in replay.days {
+      day.delivered - outlook.years[year][i].delivered == result.loads[i] * outlook.load
+        and (result.loads[i] == 0 or day.overflow == 0)
+    }
+  }
+
   late = topped_up(outlook, without_loads(outlook))
   if late.shortfall(outlook.reserve) == 0 { return late }
   early = topped_up(outlook, stocked_up(outlook))
@@ -118,11 +126,14 @@ pub spec fn is_replay_of(plan: Plan, outlook: Outlook) -> Bool {
     }
 }
 
+// This works out the liters itself. If it called `plus_loads`, a slip there would be in both the
+// code and its spec.
 spec fn is_year_of(replay: Replay, tank: Tank, year: [Flows], loads: [u8], load: Liters) -> Bool {
   replay.totals.start == tank.level
     and replay.days.size == year.size == loads.size
     and every i, day in replay.days {
-      water.follows(day, tank.capacity, plus_loads(year[i], loads[i], load))
+      day.delivered == year[i].delivered + loads[i] * load
+        and water.follows(day, tank.capacity, Flows { ..year[i], delivered: day.delivered })
     }
 }
 

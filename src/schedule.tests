@@ -62,6 +62,14 @@ test "a day gets several loads if it needs them and the tanker can bring them" {
   expect plan(outlook).loads == [2, 0, 0]
 }
 
+test "every one of a day's loads takes up room, on top of what's arranged" {
+  (arranged, count) = each((0, 6), (10, 6), (11, 5), (55, 3), (86, 0))
+  var outlook = Outlook { ..small(0, [9], [[0]]), load: 15, reserve: 99 }
+  outlook.years[0][0].delivered = arranged
+  chosen = plan(outlook)
+  expect chosen.loads[0] == count and chosen.replays[0].totals.delivered == arranged + count * 15
+}
+
 test "no load is bought that rain would make useless" {
   var outlook = small(40, [1, 0, 0], [[0, 90, 0]])
   outlook.years[0][2].demand = 85

@@ -41,7 +41,7 @@ fn topped_up(outlook: Outlook, take start: Plan) -> Plan {
   for today, max_loads in outlook.max_loads {
     invariant is_sound(best, outlook)
 
-    chances.grow_by(max_loads, today)
+    chances.grow_by(max_loads - best.loads[today], today)
     while best.is_low(today, outlook.reserve) {
       invariant is_sound(best, outlook)
 

@@ -62,6 +62,17 @@ test "a day gets several loads if it needs them and the tanker can bring them" {
   expect plan(outlook).loads == [2, 0, 0]
 }
 
+test "a day that's still low with 255 loads is named" {
+  outlook = Outlook {
+    ..small(0, [255], [[0]]),
+    tank: Tank { capacity: 1000, level: 0 },
+    load: 1,
+    reserve: 500,
+  }
+
+  expect plan(outlook).loads == [255] and plan(outlook).low_days(500) == [0]
+}
+
 test "every one of a day's loads takes up room, on top of what's arranged" {
   (arranged, count) = each((0, 6), (10, 6), (11, 5), (55, 3), (86, 0))
   var outlook = Outlook { ..small(0, [9], [[0]]), load: 15, reserve: 99 }

@@ -27,7 +27,24 @@ pub fn plan(outlook: Outlook) -> Plan {
   late = topped_up(outlook, without_loads(outlook))
   if late.shortfall(outlook.reserve) == 0 { return late }
   early = topped_up(outlook, stocked_up(outlook))
-  if early.shortfall(outlook.reserve) < late.shortfall(outlook.reserve) { early } else { late }
+  is_early_better = early.shortfall(outlook.reserve) < late.shortfall(outlook.reserve)
+  fully_topped_up(outlook, if is_early_better { early } else { late })
+}
+
+// One pass skips a load that would all be lost from an empty tank, though the loads that it adds
+// afterward may make that one useful.
+fn fully_topped_up(outlook: Outlook, take start: Plan) -> Plan {
+  proved require is_sound(start, outlook)
+  claim is_sound(result, outlook)
+
+  var best = start
+  loop {
+    invariant is_sound(best, outlook)
+
+    before = copy best.loads
+    best = topped_up(outlook, best)
+    if best.loads == before { return best }
+  }
 }
 
 // Adds each load that's needed on the last day that's in time and has room, to give rain its

@@ -50,6 +50,27 @@ test "the room that a canceled load leaves is offered to another" {
   expect plan(Outlook { tank, reserve: 20, load: 5, max_loads, years }).low_days(20) == [0, 1]
 }
 
+// A generated case found this.
+test "a load that the loss would swallow is ordered once later loads make it useful" {
+  max_loads: List<u8> = [3, 4, 0, 0, 0, 2, 3, 1, 3, 1, 1, 1, 1, 3, 2, 2, 0, 2, 4, 2]
+  var dry = List.filled(20, Flows { rain: 0, delivered: 0, demand: 0, loss: 0 })
+  for (day, liters) in [(0, 20), (1, 1), (2, 38)] { dry[day].delivered = liters }
+  for (day, liters) in [(2, 29), (16, 1), (19, 36)] { dry[day].demand = liters }
+  for (day, liters) in [(2, 2), (3, 38), (9, 35), (15, 33), (16, 2), (19, 1)] {
+    dry[day].loss = liters
+  }
+
+  var years = List.filled(2, dry)
+  for (day, liters) in [(0, 3), (2, 38)] { years[0][day].rain = liters }
+  for (day, liters) in [(0, 1), (3, 40), (4, 39), (7, 2), (8, 1), (9, 2)] {
+    years[1][day].rain = liters
+  }
+
+  tank = Tank { capacity: 100, level: 0 }
+  expect plan(Outlook { tank, reserve: 20, load: 2, max_loads, years }).low_days(20)
+    == [9, 10, 15, 16, 17, 18, 19]
+}
+
 test "a load that misses by a liter in one year waits, and the low days are named" {
   expect plan(small(20, [1, 0, 1], [[0, 0, 0], [30, 0, 0]])).loads == [1, 0, 0]
 
@@ -93,8 +114,8 @@ test "with no reserve, running dry still calls for a load" {
 }
 
 type Small = Int where 0 <= it <= 40
-type Loads = u8 where it <= 2
-data Drawn { max_loads: Loads, demand: Small, rains: [Small; 2] }
+type Loads = u8 where it <= 4
+data Drawn { max_loads: Loads, arranged: Small, demand: Small, loss: Small, rains: [Small; 2] }
 
 // Returns each day's shortfall over both years, or none if a load doesn't fit.
 fn model(level: Int, load: Int, days: [Drawn], loads: [u8]) -> List<Int>? {
@@ -102,9 +123,9 @@ fn model(level: Int, load: Int, days: [Drawn], loads: [u8]) -> List<Int>? {
   for year in 0..2 {
     var liters = level
     for i, day in days {
-      liters += day.rains[year] + loads[i] * load
+      liters += day.rains[year] + day.arranged + loads[i] * load
       if liters > 100 and loads[i] > 0 { return none }
-      liters = min(liters, 100) - day.demand
+      liters = max(min(liters, 100) - day.loss, 0) - day.demand
       short[i] += max(20 - liters, 0)
       liters = max(liters, 0)
     }
@@ -119,7 +140,9 @@ test "loads fit, low days are named, and no further load would cure one" (
   days: List<Drawn>,
 ) {
   years = [0, 1].map(year => {
-    days.map(day => Flows { rain: day.rains[year], delivered: 0, demand: day.demand, loss: 0 })
+    days.map(day => {
+      Flows { rain: day.rains[year], delivered: day.arranged, demand: day.demand, loss: day.loss }
+    })
   })
 
   max_loads = days.map(day => u8(day.max_loads))

@@ -3,7 +3,7 @@ import time { Date }
 import ./logbook { Logbook }
 import ./problem { Problem }
 import ./schedule { Outlook }
-import ./setup { Setup }
+import ./setup { Setup, Tanker }
 import ./water { Flows, Liters, Tank }
 
 // `loss` is in liters a day, with any leak. With no `until`, the plan ends with the bookings.
@@ -21,6 +21,15 @@ pub data Forecast {
 
 // The forecast starts on the morning of the last reading, which is the last that's known for sure.
 pub fn forecast(log: Logbook, house: Setup, request: Request) -> Forecast {
+  claim if succeeds { offers_free_loads(result, log, house.tanker, request.today) }
+
+  // However old the last reading is, no load is offered for a day that has gone.
+  claim if succeeds {
+    every i, date in result.dates {
+      if date < request.today { result.outlook.max_loads[i] == 0 }
+    }
+  }
+
   reading = log.last_reading()
   dates = reading.date.through(last_day(log, request))
   dry = dates.map(date => Flows {
@@ -57,6 +66,21 @@ pub fn forecast(log: Logbook, house: Setup, request: Request) -> Forecast {
   }
 
   Forecast { outlook, dates, years, gaps }
+}
+
+// Whether each day offers just the loads that the tanker could still bring, if they're ordered
+// today.
+spec fn offers_free_loads(made: Forecast, log: Logbook, tanker: Tanker, today: Date) -> Bool {
+  made.outlook.load == tanker.load_liters
+    and made.outlook.max_loads.size == made.dates.size
+    and every i, date in made.dates {
+      made.outlook.max_loads[i]
+        == if tanker.can_come(date, today) {
+          max(tanker.loads_per_day - log.deliveries_on(date).size, 0)
+        } else {
+          0
+        }
+    }
 }
 
 fn last_day(log: Logbook, request: Request) -> Date {

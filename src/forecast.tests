@@ -23,6 +23,17 @@ test "a forecast runs from the last reading to the last booked night" {
   expect outlook.max_loads == [0, 0, 0, 0, 1, 0, 0, 0]
 }
 
+test "the tanker's notice runs from today, however old the last reading is" {
+  log = log_of("2026-05-11,120", bookings: stay, rain: "2025-01-01,0 2025-12-31,0")
+  (notice_days, days) = each((1, "2 5"), (2, "5"), (4, "5"), (5, ""))
+  var slow = house()
+  slow.tanker.notice_days = notice_days
+  made = forecast(log, slow, request)
+  offered =
+    made.dates.filter(day => made.outlook.max_loads[time.days_between(made.dates[0], day)] > 0)
+  expect offered.map(day => "{day.day}").join(" ") == days
+}
+
 test "each past year lends its rain, except to days whose own is recorded" {
   rain = "2024-05-31,1 2024-06-05,2 2025-05-31,3 2025-06-02,4 2026-05-31,5"
   made = forecast(log_of("2026-05-31,120", bookings: stay, rain: rain), house(), request)

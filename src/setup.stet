@@ -37,13 +37,16 @@ pub fn Setup.runoff(self, rain: Millimeters) -> Liters {
   liters.round().to_int() else panic("the rain and the roof are finite")
 }
 
+// Whether a load that's ordered today could come on that date.
+pub spec fn Tanker.can_come(self, date: Date, today: Date) -> Bool {
+  date.day_number() >= today.day_number() + @notice_days
+    and not @not_on.has(date)
+    and (@also_on.has(date) or any day in @weekdays { Int(day) + 1 == date.weekday() })
+}
+
 // How many loads could be ordered today for that date, if `booked` are already coming on it.
 pub fn Tanker.free_loads(self, date: Date, today: Date, booked: Size) -> u8 {
-  claim if result > 0 { date.day_number() >= today.day_number() + @notice_days }
-  claim if result > 0 { not @not_on.has(date) and result + booked == @loads_per_day }
-  claim if result > 0 {
-    @also_on.has(date) or any day in @weekdays { Int(day) + 1 == date.weekday() }
-  }
+  claim result == if @can_come(date, today) { max(@loads_per_day - booked, 0) } else { 0 }
 
   runs = @weekdays.has(Weekday.all[date.weekday() - 1]) or @also_on.has(date)
   if not runs or @not_on.has(date) or time.days_between(today, date) < @notice_days { return 0 }

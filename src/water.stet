@@ -49,6 +49,7 @@ pub spec fn follows(day: Day, capacity: Int, flows: Flows) -> Bool {
     and day.overflow == max(day.start + day.rain + day.delivered - capacity, 0)
     and day.used + day.unmet == flows.demand
     and day.lost <= flows.loss
+    and (day.used == 0 or day.lost == flows.loss)
     and day.end <= capacity
     and (day.end == 0 or (day.unmet == 0 and day.lost == flows.loss))
 }

@@ -35,8 +35,9 @@
 - Loads are ordered as late as they can be, unless ordering earlier leaves the tank less short.
 - An arranged delivery takes one of its day's loads. If it may not fit, even because of a proposed
   one before it, the report warns of that.
-- Rain that's recorded since the last reading is used in every replay. A replay is named for the
-  year in which its rain starts. A year with a day of unknown rain is left out, and named.
+- Rain that's recorded since the last reading is used in every replay. Past rain is borrowed from the
+  first day that has no record, and a replay is named for the year in which that rain starts. Each
+  past year since the first known rain is replayed, or is named because a day's rain is unknown.
 - If two rows of rain.csv are more than 365 days apart, the days between them are unknown, not dry.
 - Readings and rain are refused if they're dated after today or a date is repeated. So is a reading
   that's above the overflow by more than the dipstick's error.

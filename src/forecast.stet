@@ -40,7 +40,8 @@ pub fn forecast(log: Logbook, house: Setup, request: Request) -> Forecast {
   })
 
   var years = List<Int>(), flows = List<List<Flows>>(), gaps = List<Gap>()
-  for year in log.rain_years().filter(year => year < reading.date.year) {
+  this_year = first_borrowed(dates, log).year
+  for year in (log.rain_years().first() else this_year)..this_year {
     rains = rain_as_in(year, dates, log) catch gap {
       gaps.push(gap)
       continue
@@ -101,13 +102,23 @@ fn daily_liters(amount: Int, date: Date) -> Liters {
   Liters.of(amount) else fail Problem { message: "no cistern could supply {amount} L on {date}" }
 }
 
+// The first date that needs a past year's rain, or just the first if none does.
+fn first_borrowed(dates: [Date], log: Logbook) -> Date {
+  dates.first_where(date => log.rain_on(date) is none) else dates[0]
+}
+
 // The rain for each date: its own if that's already recorded, or else the past year's.
 fn rain_as_in(year: Int, dates: [Date], log: Logbook) -> List<Liters> {
-  start = dates[0].plus_months(12 * (year - dates[0].year)) else panic("the year is in the log")
+  first = first_borrowed(dates, log)
+  start = first.plus_months(12 * (year - first.year)) else panic("the year is in the log")
   var rains = List<Liters>()
-  for i, date in dates {
-    past = Date.from_day_number(start.day_number() + i)
-    rains.push(log.rain_on(date) else log.rain_on(past) else fail Gap { year, date: past })
+  for date in dates {
+    if log.rain_on(date) is some(own) {
+      rains.push(own)
+    } else {
+      past = Date.from_day_number(start.day_number() + time.days_between(first, date))
+      rains.push(log.rain_on(past) else fail Gap { year, date: past })
+    }
   }
 
   rains

@@ -47,6 +47,19 @@ test "a year with a hole in its rain is left out, and named" {
   expect made.years == [2025] and made.gaps == [Gap { year: 2024, date: date("2024-06-03") }]
 }
 
+test "a year with no known rain at all is named too" {
+  rain = "2023-01-01,0 2023-12-31,0 2025-01-01,0 2025-12-31,0"
+  made = forecast(log_of("2026-05-31,120", bookings: stay, rain: rain), house(), request)
+  expect made.years == [2023, 2025] and made.gaps == [Gap { year: 2024, date: date("2024-05-31") }]
+}
+
+test "the first year's rain is replayed, though the last reading was before New Year" {
+  rain = "2024-01-01,0 2024-01-02,1 2024-12-31,9 2025-01-02,2 2025-12-31,3 2026-01-01,4"
+  january = Request { ..request, today: date("2026-01-02"), until: date("2026-01-02") }
+  made = forecast(log_of("2025-12-31,120", rain: rain), house(), january)
+  expect made.years == [2024, 2025] and rains(made) == [[300, 400, 100], [300, 400, 200]]
+}
+
 test "no rain is dropped or repeated at a leap day or a new year" {
   log = log_of(
     "2026-05-31,1",

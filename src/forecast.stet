@@ -21,6 +21,30 @@ pub data Forecast {
 
 // The forecast starts on the morning of the last reading, which is the last that's known for sure.
 pub fn forecast(log: Logbook, house: Setup, request: Request) -> Forecast {
+  claim if succeeds { starts_at_last_reading(result, log, house) }
+  claim if succeeds {
+    0 < result.outlook.years.size == result.years.size
+      and every year in result.outlook.years { has_logged_flows(year, result.dates, log, request) }
+  }
+
+  // No coming night is left out, unless the owner says where to stop.
+  claim if succeeds and request.until is none {
+    every stay in log.bookings {
+      if stay.depart > request.today {
+        stay.depart.day_number() <= log.last_reading().date.day_number() + result.dates.size
+      }
+    }
+  }
+
+  // Rain that has already fallen is in every year.
+  claim if succeeds {
+    every year in result.outlook.years {
+      every i, date in result.dates {
+        if log.rain_on(date) is some(own) { year[i].rain == own }
+      }
+    }
+  }
+
   claim if succeeds { offers_free_loads(result, log, house.tanker, request.today) }
 
   // However old the last reading is, no load is offered for a day that has gone.
@@ -32,16 +56,13 @@ pub fn forecast(log: Logbook, house: Setup, request: Request) -> Forecast {
 
   reading = log.last_reading()
   dates = reading.date.through(last_day(log, request))
-  dry = dates.map(date => Flows {
-    rain: 0,
-    delivered: log.deliveries_on(date).sum(),
-    demand: daily_liters(request.per_guest * log.guests_on(date), date),
-    loss: daily_liters(request.loss, date),
-  })
+  dry = without_rain(dates, log, request)
 
   var years = List<Int>(), flows = List<List<Flows>>(), gaps = List<Gap>()
   this_year = first_borrowed(dates, log).year
   for year in (log.rain_years().first() else this_year)..this_year {
+    invariant every past in flows { has_logged_flows(past, dates, log, request) }
+
     rains = rain_as_in(year, dates, log) catch gap {
       gaps.push(gap)
       continue
@@ -67,6 +88,24 @@ pub fn forecast(log: Logbook, house: Setup, request: Request) -> Forecast {
   }
 
   Forecast { outlook, dates, years, gaps }
+}
+
+// Whether the forecast has the house's tank as it was last read, and skips no day from then on.
+spec fn starts_at_last_reading(made: Forecast, log: Logbook, house: Setup) -> Bool {
+  reading = log.readings[log.readings.size - 1]
+  made.outlook.tank.capacity == house.shape.capacity()
+    and made.outlook.tank.level == house.shape.liters_at(reading.depth_cm)
+    and made.outlook.reserve == house.reserve_liters
+    and every i, date in made.dates { date.day_number() == reading.date.day_number() + i }
+}
+
+// Whether a year has the booked guests' demand, the loss and the arranged deliveries.
+spec fn has_logged_flows(year: [Flows], dates: [Date], log: Logbook, request: Request) -> Bool {
+  year.size == dates.size and every i, date in dates {
+    year[i].demand == request.per_guest * log.staying(date)
+      and year[i].loss == request.loss
+      and year[i].delivered == log.deliveries_on(date).sum()
+  }
 }
 
 // Whether each day offers just the loads that the tanker could still bring, if they're ordered
@@ -98,6 +137,22 @@ fn last_day(log: Logbook, request: Request) -> Date {
   Date.from_day_number(depart.day_number() - 1)
 }
 
+fn without_rain(dates: [Date], log: Logbook, request: Request) -> List<Flows> {
+  claim if succeeds { has_logged_flows(result, dates, log, request) }
+
+  var days = List<Flows>()
+  for date in dates {
+    days.push(Flows {
+      rain: 0,
+      delivered: log.deliveries_on(date).sum(),
+      demand: daily_liters(request.per_guest * log.guests_on(date), date),
+      loss: daily_liters(request.loss, date),
+    })
+  }
+
+  days
+}
+
 fn daily_liters(amount: Int, date: Date) -> Liters {
   Liters.of(amount) else fail Problem { message: "no cistern could supply {amount} L on {date}" }
 }
@@ -109,6 +164,12 @@ fn first_borrowed(dates: [Date], log: Logbook) -> Date {
 
 // The rain for each date: its own if that's already recorded, or else the past year's.
 fn rain_as_in(year: Int, dates: [Date], log: Logbook) -> List<Liters> {
+  claim if succeeds {
+    result.size == dates.size and every i, date in dates {
+      if log.rain_on(date) is some(own) { result[i] == own }
+    }
+  }
+
   first = first_borrowed(dates, log)
   start = first.plus_months(12 * (year - first.year)) else panic("the year is in the log")
   var rains = List<Liters>()

@@ -86,3 +86,11 @@ test "there's no forecast without days to plan and a year to replay" {
   )
   expect forecast(log, house(), Request { ..request, until }) fails Problem { message }
 }
+
+test "a demand beyond any cistern is refused" {
+  log = log_of("2026-05-31,1", bookings: stay, rain: "2025-01-01,0 2025-12-31,0")
+  message = "no cistern could supply 1200000000 L on 2026-06-01"
+  expect forecast(log, house(), Request { ..request, per_guest: 400_000_000 }) fails Problem {
+    message,
+  }
+}

@@ -93,7 +93,18 @@ pub fn dates_until(first: Date, end: Date) -> List<Date> {
 
 pub fn Logbook.last_reading(self) -> Reading { @readings[@readings.size - 1] }
 
+// How many guests have arrived by that date, and have yet to depart.
+pub spec fn Logbook.staying(self, date: Date) -> Int {
+  @bookings.sum(stay => if date < stay.arrive or date >= stay.depart {
+    0
+  } else {
+    Int(stay.guests)
+  })
+}
+
 pub fn Logbook.guests_on(self, date: Date) -> Int {
+  claim result == @staying(date)
+
   @bookings.sum(stay => if stay.arrive <= date < stay.depart { Int(stay.guests) } else { 0 })
 }
 

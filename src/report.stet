@@ -58,39 +58,97 @@ pub fn assumptions(coming: Forecast, leak: Finding?) -> Text {
   section("Plan for {coming.dates[0]} to {coming.dates[coming.dates.size - 1]}", lines)
 }
 
+// What the sections below rely on: the plan is sound for this forecast, each of its days has a
+// date, and every year has the same arranged deliveries.
+pub spec fn is_plan_for(coming: Forecast, plan: Plan) -> Bool {
+  years = coming.outlook.years
+  schedule.is_sound(plan, coming.outlook)
+    and coming.dates.size == plan.loads.size
+    and every year in years {
+      every i, day in year { day.delivered == years[0][i].delivered }
+    }
+}
+
 // The deliveries that the owner has already arranged. Unlike proposed ones, they may not fit.
 pub fn booked(coming: Forecast, plan: Plan) -> Text {
+  proved require is_plan_for(coming, plan)
+
   var lines = List<Text>()
   for i, date in coming.dates {
     amount = coming.outlook.years[0][i].delivered
     if amount == 0 { continue }
-    room = least_room(coming, plan, i)
-    warning = if amount > room { ". MAY NOT FIT: one year has room for {liters(room)}" } else { "" }
-    lines.push("{with_weekday(date)}: {liters(amount)}{warning}.")
+    lines.push("{with_weekday(date)}: {liters(amount)}{room_warning(coming, plan, i, amount)}.")
   }
 
   if lines.is_empty() { "" } else { section("Deliveries already arranged", lines) }
 }
 
+fn room_warning(coming: Forecast, plan: Plan, day: Int, amount: Int) -> Text {
+  proved require amount > 0
+  claim result.is_empty() == fits_every_year(coming, plan, day, amount)
+
+  room = least_room(coming, plan, day)
+  if amount > room { ". MAY NOT FIT: one year has room for {liters(room)}" } else { "" }
+}
+
 pub fn proposed(coming: Forecast, plan: Plan) -> Text {
+  proved require is_plan_for(coming, plan)
+
   var rows: List<List<Text>> = [["date", "loads", "liters", "least room"]]
-  for i, count in plan.loads {
-    if count == 0 { continue }
-    amounts = [Int(count), count * coming.outlook.load, least_room(coming, plan, i)]
-    rows.push(row(with_weekday(coming.dates[i]), amounts))
+  for day, date in coming.dates {
+    order = order_on(coming, plan, day) else continue
+    rows.push(row(with_weekday(date), [order.loads, order.liters, order.room]))
   }
 
   section("Deliveries to order", if rows.size == 1 { ["None."] } else { aligned(rows) })
 }
 
+data Order { loads: Int, liters: Int, room: Int }
+
+fn order_on(coming: Forecast, plan: Plan, day: Int) -> Order? {
+  proved require is_plan_for(coming, plan)
+  claim (result?.loads else 0) == plan.loads[day]
+
+  // The owner is told to order just the water that was replayed, and the room shown holds it along
+  // with that day's arranged deliveries.
+  claim if result is some(order) {
+    every year, replay in plan.replays {
+      coming.outlook.years[year][day].delivered + order.liters
+        == replay.days[day].delivered
+        <= order.room
+    }
+  }
+
+  claim if result is some(order) { fits_every_year(coming, plan, day, order.room) }
+
+  loads = plan.loads[day]
+  if loads == 0 { return none }
+  Order { loads, liters: loads * coming.outlook.load, room: least_room(coming, plan, day) }
+}
+
 // The room that's left for deliveries after that day's rain, in the year that has the least.
 fn least_room(coming: Forecast, plan: Plan, day: Int) -> Int {
+  // An amount is within the room just when it would spill in no year.
+  claim result >= 0 and every amount: Int {
+    if amount > 0 {
+      (amount <= result) == fits_every_year(coming, plan, day, amount)
+    }
+  }
+
   fullest = plan.replays.map(replay => replay.days[day].start + replay.days[day].rain).max()
     else panic("a forecast has a year")
   max(coming.outlook.tank.capacity - fullest, 0)
 }
 
+spec fn fits_every_year(coming: Forecast, plan: Plan, day: Int, amount: Int) -> Bool {
+  every replay in plan.replays {
+    replay.days.get(day) is some(it) and it.start + it.rain + amount <= coming.outlook.tank.capacity
+  }
+}
+
 pub fn replays(coming: Forecast, plan: Plan) -> Text {
+  proved require is_plan_for(coming, plan)
+
   var rows: List<List<Text>> = [
     ["rain of", "start", "rain", "tanker", "use", "loss", "overflow", "remaining"],
   ]
@@ -104,6 +162,8 @@ pub fn replays(coming: Forecast, plan: Plan) -> Text {
 }
 
 pub fn low_days(coming: Forecast, plan: Plan) -> Text {
+  proved require is_plan_for(coming, plan)
+
   reserve = coming.outlook.reserve
   var rows: List<List<Text>> = [["date", "lowest", "guests lack", "with the rain of"]]
   for day in plan.low_days(reserve) {

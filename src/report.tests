@@ -1,0 +1,44 @@
+import ./fixtures { date }
+import ./schedule { Outlook }
+import ./water { Flows, Liters, Tank }
+
+// One day for a tank of 100 liters, with a reserve of 20, loads of 5 and no tanker. Each year from
+// 2020 on has its own rain.
+fn one_day(level: Liters, rains: [Liters], demand: Liters = 0, arranged: Liters = 0) -> Forecast {
+  outlook = Outlook {
+    tank: Tank { capacity: 100, level },
+    reserve: 20,
+    load: 5,
+    max_loads: [0],
+    years: rains.map(rain => List.filled(1, Flows { rain, delivered: arranged, demand, loss: 0 })),
+  }
+
+  years = List.filled_by(rains.size, i => 2020 + i)
+  Forecast { outlook, dates: [date("2026-06-02")], years, gaps: [] }
+}
+
+test "an order has all of its loads, and the room that the wettest year's rain leaves" {
+  var rains: List<Liters> = [0, 0, 0]
+  rains[each(0..3)] = 30
+  var coming = one_day(10, rains, demand: 12, arranged: 2)
+  coming.outlook.max_loads[0] = 9
+  expect proposed(coming, schedule.plan(coming.outlook)) == """
+    Deliveries to order
+      date            loads  liters  least room
+      Tue 2026-06-02      4      20          60
+
+    """
+}
+
+test "that day's rain counts against an arranged delivery's room" {
+  (storm, warning) = each(
+    (30, ""),
+    (31, " MAY NOT FIT: one year has room for 59 L."),
+    (95, " MAY NOT FIT: one year has room for 0 L."),
+  )
+  var rains: List<Liters> = [0, 0, 0]
+  rains[each(0..3)] = storm
+  coming = one_day(10, rains, arranged: 60)
+  expect booked(coming, schedule.plan(coming.outlook))
+    == "Deliveries already arranged\n  Tue 2026-06-02: 60 L.{warning}\n"
+}

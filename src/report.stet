@@ -7,6 +7,7 @@ import ./leaks { Finding }
 import ./periods { History }
 import ./schedule { Plan }
 import ./usage { Usage }
+import ./water { Liters }
 
 pub fn estimate(rates: Usage, history: History) -> Text {
   section("Water use, from {rates.periods_kept} of {history.periods.size} measured periods", [
@@ -164,25 +165,43 @@ pub fn replays(coming: Forecast, plan: Plan) -> Text {
 pub fn low_days(coming: Forecast, plan: Plan) -> Text {
   proved require is_plan_for(coming, plan)
 
-  reserve = coming.outlook.reserve
   var rows: List<List<Text>> = [["date", "lowest", "guests lack", "with the rain of"]]
-  for day in plan.low_days(reserve) {
-    var lowest = reserve, unmet = 0, years = List<Text>()
-    for i, replay in plan.replays {
-      if not schedule.is_low(replay.days[day], reserve) { continue }
-      lowest = min(lowest, replay.days[day].end)
-      unmet = max(unmet, replay.days[day].unmet)
-      years.push("{coming.years[i]}")
-    }
-
+  for day in plan.low_days(coming.outlook.reserve) {
+    worst = worst_of(plan, day, coming.outlook.reserve)
+    years = worst.low_replays.map(i => "{coming.years[i]}")
     which = if years.size == coming.years.size { "every year" } else { years.join(" ") }
-    rows.push(row(with_weekday(coming.dates[day]), [lowest, unmet]) + [which])
+    rows.push(row(with_weekday(coming.dates[day]), [worst.lowest, worst.unmet]) + [which])
   }
 
   title = "Days below the reserve"
   if rows.size == 1 { return section(title, ["None, in any replayed year."]) }
   advice = "No tanker day was found that's in time for these and has room in every year."
   section(title, aligned(rows, last: :left) + [advice])
+}
+
+// The least water and the most that guests lack, and the positions of the replays that are low.
+data Worst { lowest: Int, unmet: Int, low_replays: List<Int> }
+
+fn worst_of(plan: Plan, day: Int, reserve: Liters) -> Worst {
+  require every replay in plan.replays { 0 <= day < replay.days.size }
+
+  // No year is worse than the owner is told, and some year is that bad.
+  claim every replay in plan.replays {
+    replay.days[day].end >= result.lowest and replay.days[day].unmet <= result.unmet
+  }
+
+  claim any replay in plan.replays { replay.days[day].end == result.lowest }
+  claim any replay in plan.replays { replay.days[day].unmet == result.unmet }
+  claim every i, replay in plan.replays {
+    result.low_replays.has(i) == (replay.days[day].end < reserve or replay.days[day].unmet > 0)
+  }
+
+  days = plan.replays.map(replay => replay.days[day])
+  Worst {
+    lowest: days.map(it => it.end).min() else panic("a forecast has a year"),
+    unmet: days.map(it => it.unmet).max() else panic("a forecast has a year"),
+    low_replays: List.filled_by(days.size, i => i).filter(i => schedule.is_low(days[i], reserve)),
+  }
 }
 
 fn row(label: Str, amounts: [Int]) -> List<Text> {

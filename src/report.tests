@@ -42,3 +42,17 @@ test "that day's rain counts against an arranged delivery's room" {
   expect booked(coming, schedule.plan(coming.outlook))
     == "Deliveries already arranged\n  Tue 2026-06-02: 60 L.{warning}\n"
 }
+
+test "a low day has its worst year's figures, wherever that year comes" {
+  (rains, figures) = each(
+    ([1, 5, 30], "0            9  2020 2021"),
+    ([5, 1, 8], "0            9  every year"),
+    ([30, 15, 1], "0            9  2021 2022"),
+    ([1, 30, 15], "0            9  2020 2022"),
+    ([12, 29, 30], "2            0  2020 2021"),
+    ([15, 12, 29], "2            0  every year"),
+  )
+  coming = one_day(0, rains.map(rain => Liters(rain)), demand: 10)
+  expect low_days(coming, schedule.plan(coming.outlook)).lines()[2]
+    == "  Tue 2026-06-02       {figures}"
+}

@@ -8,12 +8,19 @@ import os
 import random
 import re
 import subprocess
+from collections import Counter, namedtuple
 from datetime import date, timedelta
 from pathlib import Path
 
 DAY = timedelta(1)
 PER_GUEST, LOSS, RESERVE = 110, 35, 4000
 WEEKDAYS = ["mon", "tue", "wed", "thu", "fri", "sat", "sun"]
+
+# How one day went in one replay. `room` is what its rain left for deliveries.
+Evening = namedtuple("Evening", "year room level unmet")
+
+# How many houses met each of the rarer cases, so that none goes untried.
+reached = Counter(three_loads=0, shared_day=0, warning=0, guests_lack=0)
 
 
 def days(first, end):
@@ -31,6 +38,7 @@ class House:
         self.load = rng.choice([4000, 8000, 12_000])
         self.weekdays = rng.sample(WEEKDAYS, rng.randint(1, 3))
         self.loads_per_day = rng.randint(1, 2)
+        self.notice_days, self.also_on, self.not_on = 1, [], []
         self.rain = {
             day: rng.randrange(30) if not 5 <= day.month <= 9 and rng.random() < 0.1 else 0
             for day in days(date(2026 - rain_years, 1, 1), self.today)
@@ -53,6 +61,28 @@ class House:
             level = min(level + 100 * self.rain.get(day, 0), self.capacity)
             level -= PER_GUEST * rng.uniform(0.9, 1.1) * self.guests[day] + LOSS
 
+    def complicate(self, seed):
+        """Gives it an old reading, small loads, a fussier tanker and arranged deliveries."""
+        rng = random.Random(seed)
+        coming, stale = self.dates, self.today - DAY * rng.randint(1, 30)
+        self.readings = [row for row in self.readings if row[0] <= stale]
+        self.dates = days(self.readings[-1][0], self.today) + coming
+        self.load, self.loads_per_day = rng.choice([500, 1000, 2000]), rng.randint(3, 8)
+        self.notice_days = rng.randrange(6)
+        self.also_on, self.not_on = rng.sample(self.dates, 10), rng.sample(self.dates, 30)
+        for day in rng.choices(coming, k=30):
+            self.deliveries.append((day, 25_000 if rng.random() < 0.03 else rng.randint(1, 900)))
+        return self
+
+    def arranged(self, day):
+        return [liters for when, liters in self.deliveries if when == day]
+
+    def free_loads(self, day):
+        runs = WEEKDAYS[day.weekday()] in self.weekdays or day in self.also_on
+        if not runs or day in self.not_on or day < self.today + DAY * self.notice_days:
+            return 0
+        return self.loads_per_day - len(self.arranged(day))
+
     def save(self):
         setup = {
             "shape": {"box": {"length_cm": 400, "width_cm": 250, "depth_cm": self.capacity / 100}},
@@ -63,9 +93,12 @@ class House:
                 "load_liters": self.load,
                 "loads_per_day": self.loads_per_day,
                 "weekdays": self.weekdays,
+                "notice_days": self.notice_days,
+                "also_on": self.also_on,
+                "not_on": self.not_on,
             },
         }
-        Path("cistern.json").write_text(json.dumps(setup))
+        Path("cistern.json").write_text(json.dumps(setup, default=str))
         for name, header, rows in [
             ("readings.csv", "date,depth_cm", self.readings),
             ("bookings.csv", "arrive,depart,guests", self.bookings),
@@ -85,45 +118,84 @@ def check(house):
     assert abs(per_guest - PER_GUEST) <= 5 and abs(loss - LOSS) <= 30, report
     assert "No measured period suggests a leak." in report, report
 
-    orders = {}
-    for day, count, liters in re.findall(r"\w{3} (\S+) +(\d+) +(\d+) ", section(report, "Deliv")):
+    orders, shown_room = {}, {}
+    for _, day, count, liters, room in table(report, "Deliveries to order"):
         day = date.fromisoformat(day)
-        assert day > house.today and WEEKDAYS[day.weekday()] in house.weekdays, report
-        assert int(count) <= house.loads_per_day and int(liters) == int(count) * house.load, report
-        orders[day] = int(liters)
+        assert 0 < int(count) <= house.free_loads(day), report
+        assert int(liters) == int(count) * house.load, report
+        orders[day], shown_room[day] = int(liters), int(room)
 
-    rows, low = [], set()
+    arranged = {day: sum(house.arranged(day)) for day in house.dates}
+    rows, evenings = [], {day: [] for day in house.dates}
     for year in range(min(house.rain).year, house.today.year):
         back = house.today - house.today.replace(year=year)
         if house.dates[-1] - back not in house.rain:
             continue
         start = level = 100 * house.readings[-1][1]
-        rain = used = lost = overflow = 0
+        rain = delivered = used = lost = overflow = 0
         for day in house.dates:
-            rain += 100 * house.rain[day - back]
-            level += 100 * house.rain[day - back] + orders.get(day, 0)
+            fallen = 100 * house.rain[day if day < house.today else day - back]
+            brought = orders.get(day, 0) + arranged[day]
+            rain += fallen
+            delivered += brought
+            room = max(house.capacity - level - fallen, 0)
+            level += fallen + brought
             if level > house.capacity:
                 assert day not in orders, f"the load on {day} doesn't fit in {year}"
                 overflow += level - house.capacity
                 level = house.capacity
             lost += min(loss, level)
             level = max(level - loss, 0)
-            used += min(per_guest * house.guests[day], level)
-            level = max(level - per_guest * house.guests[day], 0)
-            if level < RESERVE:
-                low.add(str(day))
-        rows.append([year, start, rain, sum(orders.values()), used, lost, overflow, level])
+            demand = per_guest * house.guests[day]
+            drawn = min(demand, level)
+            used += drawn
+            level -= drawn
+            evenings[day].append(Evening(year, room, level, demand - drawn))
+        rows.append([year, start, rain, delivered, used, lost, overflow, level])
 
-    printed = [list(map(int, line.split())) for line in section(report, "Replays").splitlines()[2:]]
+    printed = [list(map(int, row)) for row in table(report, "Replays")]
     assert printed == rows, report
     assert all(sum(row[1:4]) == sum(row[4:]) for row in printed), report
-    assert re.findall(r"\d{4}-\d\d-\d\d", section(report, "Days below")) == sorted(low), report
+
+    least_room = {day: min(it.room for it in evenings[day]) for day in house.dates}
+    assert shown_room == {day: least_room[day] for day in orders}, report
+    assert section(report, "Deliveries already")[1:] == [
+        arranged_line(day, liters, least_room[day]) for day, liters in arranged.items() if liters
+    ], report
+
+    low = [row for day in house.dates if (row := low_row(day, evenings[day]))]
+    assert table(report, "Days below")[:-1] == low, report
     assert ended.returncode == (1 if low else 0), report
+
+    reached.update(
+        three_loads=any(liters >= 3 * house.load for liters in orders.values()),
+        shared_day=any(arranged[day] for day in orders),
+        warning="MAY NOT FIT" in report,
+        guests_lack=any(row[3] != "0" for row in low),
+    )
     return ended.returncode
 
 
+def arranged_line(day, liters, room):
+    warning = f" MAY NOT FIT: one year has room for {room} L." if liters > room else ""
+    return f"  {day:%a} {day}: {liters} L.{warning}"
+
+
+def low_row(day, evenings):
+    years = [it.year for it in evenings if it.level < RESERVE]
+    if not years:
+        return None
+    worst = [min(it.level for it in evenings), max(it.unmet for it in evenings)]
+    which = ["every", "year"] if len(years) == len(evenings) else years
+    return list(map(str, [f"{day:%a}", day, *worst, *which]))
+
+
 def section(report, title):
-    return next(part for part in report.split("\n\n") if part.startswith(title))
+    return next((part for part in report.split("\n\n") if part.startswith(title)), "").splitlines()
+
+
+def table(report, title):
+    return [line.split() for line in section(report, title)[2:]]
 
 
 codes = {
@@ -132,6 +204,11 @@ codes = {
     for every in (1, 7)
 }
 assert codes == {0, 1}, "the houses should include both safe and short seasons"
+
+for seed in range(10, 30):
+    house = House(seed, rain_years=8, logged_days=700, reading_every=7, planned_days=150)
+    check(house.complicate(seed))
+assert all(reached.values()), reached
 
 # Far more than any owner has: a century of rain, 30 years of daily readings and a two-year plan.
 check(House(0, rain_years=100, logged_days=11_000, reading_every=1, planned_days=730))

@@ -53,3 +53,27 @@ test "a leak goes on until the readings show that it has stopped" {
   expect ongoing_rate(1, [100, 100, 100, 0]) == 100
   expect ongoing_rate(1, [2000, 0]) is none
 }
+
+type Week = Int where 0 <= it < 12
+type Wobble = Int where -5 <= it <= 5
+
+test "with rates estimated from the same rough log, just the faulty week is pointed out" (
+  wobbles: [Wobble; 12],
+  week: Week,
+  excess: u16,
+  kind: Kind,
+) {
+  guests = [0, 2, 5, 9, 12, 11, 7, 3, 1, 0, 10, 6]
+  var draws = List.filled_by(12, i => (guests[i], 7 * (guests[i] * (100 + wobbles[i]) + 40)))
+  liters = 4000 + Int(excess)  // This is more than the busiest week may ordinarily be off by.
+  draws[week].1 += if kind == :gain { -liters } else { liters }
+  if kind == :misread and week < 11 { draws[week + 1].1 -= liters }
+
+  measured = periods_of(7, draws)
+  estimated = usage.estimate(measured)
+  expect 90 <= estimated.per_guest <= 110
+
+  // Until there's another reading, a last one that's too low looks just like a leak.
+  expected: Kind = if kind == :misread and week == 11 { :leak } else { kind }
+  expect find(measured, estimated).map(it => (it.kind, it.period)) == [(expected, measured[week])]
+}

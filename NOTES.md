@@ -1,6 +1,9 @@
 # Notes
 
 ## Open questions
+- **Should a very short log be refused?** Rule 6 can't be kept unless the good periods outnumber the
+  bad: of three periods, any two are on a line. With three or four, we still plan, and the report
+  says that the rates could be far off. With five or six, the rule still fails now and then.
 - **What if a dry year needs a load that a wet year has no room for?** The spec says that a delivery
   must fit in every year, so the load isn't proposed, and the dry year's low days are named.
 - **Should the plan assume that a leak goes on?** The spec doesn't say. Running dry is the worse

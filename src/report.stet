@@ -9,11 +9,19 @@ import ./schedule { Plan }
 import ./usage { Usage }
 import ./water { Liters }
 
+// A misreading spoils two periods, so it takes this many for the good ones to outnumber them.
+const enough_periods = 5
+
 pub fn estimate(rates: Usage, history: History) -> Text {
-  section("Water use, from {rates.periods_kept} of {history.periods.size} measured periods", [
+  var lines: List<Text> = [
     "Each guest uses {liters(rates.per_guest)} a night.",
     "The steady loss is {liters(rates.loss)} a day.",
-  ])
+  ]
+  if history.periods.size < enough_periods {
+    lines.push("With so few periods, one leak or misreading could make these far off.")
+  }
+
+  section("Water use, from {rates.periods_kept} of {history.periods.size} measured periods", lines)
 }
 
 pub fn findings(found: [Finding], history: History) -> Text {

@@ -1,4 +1,4 @@
-import ./fixtures { date }
+import ./fixtures { date, periods_of }
 import ./schedule { Outlook }
 import ./water { Flows, Liters, Tank }
 
@@ -55,4 +55,11 @@ test "a low day has its worst year's figures, wherever that year comes" {
   coming = one_day(0, rains.map(rain => Liters(rain)), demand: 10)
   expect low_days(coming, schedule.plan(coming.outlook)).lines()[2]
     == "  Tue 2026-06-02       {figures}"
+}
+
+test "an estimate from fewer than five periods comes with a caution" {
+  count = each(3..7)
+  history = History { periods: periods_of(7, List.filled(count, (0, 280))) }
+  printed = estimate(Usage { per_guest: 100, loss: 40, periods_kept: 3 }, history)
+  expect printed.contains("one leak or misreading could make these far off") == (count < 5)
 }

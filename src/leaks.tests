@@ -33,6 +33,27 @@ test "a slow leak is found in daily readings, though no one day shows it" {
   expect described(with_excess(1, [100; 6])) == ["leak 1-7 600"]
 }
 
+test "daily readings are judged seven at a time" {
+  expect described(with_excess(1, [0, 0, 0, 61, 61, 61, 61, 61, 61, 61])) == ["leak 4-11 427"]
+}
+
+test "15% of a week's rain may go missing too, and each end has its own dipstick error" {
+  (excess, expected) = each((871, ""), (872, "leak 1-8 872"))
+  var days = with_excess(1, [100, 100, 100, 100, 100, 100, excess - 600])
+  days[0].from.doubt = 250
+  for i in [1, 6] {
+    days[i].rain = 1000
+    days[i].delivered = 500
+    days[i].to.liters += 1500
+    for edit later in days[i + 1..] {
+      later.from.liters += 1500
+      later.to.liters += 1500
+    }
+  }
+
+  expect described(days).join(", ") == expected
+}
+
 type Error = Int where -100 <= it <= 100
 
 test "readings that are within the dipstick's error raise no alarm" (errors: List<Error>) {
@@ -52,6 +73,14 @@ test "a leak goes on until the readings show that it has stopped" {
   expect ongoing_rate(7, [700, 0]) is none
   expect ongoing_rate(1, [100, 100, 100, 0]) == 100
   expect ongoing_rate(1, [2000, 0]) is none
+}
+
+test "after a week, a leak has stopped if less than half as much goes missing" {
+  expect ongoing_rate(7, [700, 350]) == 100 and ongoing_rate(7, [700, 349]) is none
+}
+
+test "a new leak is planned for, though an earlier one has stopped" {
+  expect ongoing_rate(7, [7000, 0, 0, 1400]) == 200
 }
 
 type Week = Int where 0 <= it < 12

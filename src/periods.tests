@@ -1,4 +1,5 @@
 import ./fixtures { date, house, log_of }
+import ./shape { Mark }
 
 test "a period has what happened on its first date, and not on its last" {
   log = log_of(
@@ -32,4 +33,32 @@ test "a delivery that needed the week's use to make room is still measured" {
     rain: "2026-05-01,0 2026-05-07,0",
   )
   expect history(log, house()).periods.map(period => period.drawn()) == [7000]
+}
+
+test "all of a day's deliveries count, and leave less room for rain" {
+  (mm, drawn) = each(("10", some(2000)), ("10.1", none))
+  log = log_of(
+    "2026-05-01,200 2026-05-08,280",
+    deliveries: "2026-05-02,4000 2026-05-02,5000",
+    rain: "2026-05-01,0 2026-05-07,{mm}",
+  )
+  expect history(log, house()).periods.first()?.drawn() == drawn
+}
+
+test "a reading within the dipstick's error of the floor may be an empty tank" {
+  log = log_of(
+    "2026-05-01,9 2026-05-02,1 2026-05-03,1.1 2026-05-04,1.1",
+    rain: "2026-05-01,0 2026-05-04,0",
+  )
+  expect history(log, house()).skipped
+    == [Skipped { from: date("2026-05-01"), to: date("2026-05-03"), reason: :empty }]
+}
+
+test "where a tank changes width, a reading is as doubtful as its wider side makes it" {
+  var uneven = house()
+  uneven.shape = :measured([
+    Mark { depth_cm: 100.0, liters: each(2000, 8000) },
+    Mark { depth_cm: 200.0, liters: 10_000 },
+  ])
+  expect sounding(Reading { date: date("2026-05-01"), depth_cm: 100.0 }, uneven).doubt == 80
 }

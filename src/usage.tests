@@ -11,6 +11,20 @@ test "a long period counts for more than a short one" {
   expect estimate(measured) == Usage { per_guest: 100, loss: 50, periods_kept: 3 }
 }
 
+test "readings that are all rougher than the owner thinks are all used" {
+  draws = [0, 2, 4, 6].flat_map(guests => {
+    [-600, 0, 600].map(error => (guests, 100 * guests + 700 + error))
+  })
+
+  expect estimate(periods_of(1, draws)) == Usage { per_guest: 100, loss: 700, periods_kept: 12 }
+}
+
+test "a period that's off by no more than the dipstick's error is used" {
+  (liters, kept) = each((240, 6), (241, 5))
+  measured = periods_of(1, [(0, 40), (0, 40), (0, liters), (2, 240), (4, 440), (6, 640)])
+  expect estimate(measured).periods_kept == kept
+}
+
 type Week = Int where 0 <= it < 9
 
 test "one leak or one misread dipstick isn't blamed on the guests" (

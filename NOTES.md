@@ -34,7 +34,7 @@
   guests' use, 15% of the rain and rounding explain. Short periods are also judged a week at a time.
   A leak that's there for most of the log shows as steady loss.
 - As much too much water is reported as a gain. A leak beside a gain that cancels it is reported as
-  a doubtful reading.
+  a doubtful reading. A gain doesn't count toward showing that a leak has stopped.
 - Loads are ordered as late as they can be, unless ordering earlier leaves the tank less short.
 - An arranged delivery takes one of its day's loads. If it may not fit, even because of a proposed
   one before it, the report warns of that.

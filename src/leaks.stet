@@ -43,7 +43,9 @@ pub fn find(measured: [Period], rates: Usage) -> List<Finding> {
 // The latest leak, unless the readings since then show that it has stopped.
 pub fn ongoing(found: [Finding], measured: [Period], rates: Usage) -> Finding? {
   leak = try found.last_where(finding => finding.kind == :leak)
-  since = measured.filter(period => period.from.date >= leak.period.to.date)
+  since = measured.filter(
+    period => period.from.date >= leak.period.to.date and not is_in_gain(period, found)
+  )
   days = since.sum(period => period.days())
   lost = since.sum(period => missing(period, rates))
   expected = leak.per_day() * days
@@ -56,6 +58,11 @@ pub fn ongoing(found: [Finding], measured: [Period], rates: Usage) -> Finding? {
   }
 
   if has_stopped { none } else { leak }
+}
+
+// An unknown amount went in during a gain, so it can't show how much leaked out.
+fn is_in_gain(period: Period, found: [Finding]) -> Bool {
+  found.any(it => it.kind == :gain and it.period.from.date <= period.from.date < it.period.to.date)
 }
 
 fn missing(period: Period, rates: Usage) -> Int {

@@ -83,6 +83,14 @@ test "a new leak is planned for, though an earlier one has stopped" {
   expect ongoing_rate(7, [7000, 0, 0, 1400]) == 200
 }
 
+test "a delivery that wasn't logged doesn't show that a leak has stopped" {
+  expect ongoing_rate(7, [700, 700 - 10_000]) == 100
+  expect ongoing_rate(7, [700, 700 - 10_000, 400]) == 100
+  expect ongoing_rate(7, [700, -10_000, 0]) is none
+  expect ongoing_rate(7, [700, 0, -10_000]) is none
+  expect ongoing_rate(7, [700, 0, 2000, -2000]) is none
+}
+
 type Week = Int where 0 <= it < 12
 type Wobble = Int where -5 <= it <= 5
 

@@ -128,6 +128,38 @@ test "a misreading, and a time that couldn't be checked, are named" with scenari
   })
 }
 
+test "a gain, a reading that's too high and a year that's left out are named" with scenarios {
+  (file, text, line) = each(
+    (
+      "readings.csv",
+      readings + "\n2026-04-20,150",
+      "2026-04-20 to 2026-04-27: 5,280 L more than expected. Is a delivery or rain not logged?",
+    ),
+    (
+      "readings.csv",
+      readings + "\n2026-04-20,220\n2026-04-13,205.6\n2026-04-06,208.4",
+      "2026-04-20: the reading looks 1,720 L too high.",
+    ),
+    (
+      "rain.csv",
+      rain + "2024-06-05,",
+      "2024 isn't replayed, since the rain on 2024-06-05 isn't known.",
+    ),
+  )
+  with_house(() => {
+    write_file("house/{file}", text)
+    expect run_command(command).stdout.contains("\n  {line}\n")
+  })
+}
+
+test "without --today, it's the machine's date" with scenarios {
+  with_house(() => {
+    write_file("house/readings.csv", readings + "\n2027-03-02,50")
+    stderr = "cistern: readings.csv: 2027-03-02 is after today, 2027-03-01\n"
+    expect run_command("house") == CommandResult { exit_code: 2, stderr }
+  })
+}
+
 test "a bad file is named, and nothing is planned" with scenarios {
   (file, text, message) = each(
     ("cistern.json", house_json.replace("400", "-4"), "cistern.json: "),

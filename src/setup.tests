@@ -2,6 +2,11 @@ import ./fixtures { date, house, house_json }
 
 expect house().runoff(12.5) == 1250
 
+test "85% of the roof's rain reaches the tank, unless the owner says otherwise" {
+  text = house_json.replace(`"runoff_percent": 80,`, "")
+  expect json.decode_strict<Setup>(text).runoff(8.0) == 850
+}
+
 test "a setup that can't be right is refused" {
   (right, wrong) = each(
     ("3000,", "30000,"),

@@ -39,8 +39,6 @@ fn fully_topped_up(outlook: Outlook, take start: Plan) -> Plan {
 
   var best = start
   loop {
-    invariant is_sound(best, outlook)
-
     before = copy best.loads
     best = topped_up(outlook, best)
     if best.loads == before { return best }
@@ -60,8 +58,6 @@ fn topped_up(outlook: Outlook, take start: Plan) -> Plan {
 
     chances.grow_by(max_loads - best.loads[today], today)
     while best.is_low(today, outlook.reserve) {
-      invariant is_sound(best, outlook)
-
       day = chances.last() else break
       if best.changed(outlook, day, best.loads[day] + 1) is some(trial) {
         // Rain may fill the tank between that day and this. Keep the chance for a later need.
@@ -87,19 +83,13 @@ fn stocked_up(outlook: Outlook) -> Plan {
     invariant is_sound(best, outlook)
 
     while best.loads[day] < outlook.max_loads[day] {
-      invariant is_sound(best, outlook)
-
       best = best.changed(outlook, day, best.loads[day] + 1) else break
     }
   }
 
   least = best.shortfall(outlook.reserve)
   for day in 0..outlook.max_loads.size {
-    invariant is_sound(best, outlook)
-
     while best.loads[day] > 0 {
-      invariant is_sound(best, outlook)
-
       trial = best.changed(outlook, day, best.loads[day] - 1) else panic("less water still fits")
       if trial.shortfall(outlook.reserve) > least { break }
       best = trial

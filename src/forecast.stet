@@ -30,11 +30,11 @@ pub fn forecast(log: Logbook, house: Setup, request: Request) -> Forecast {
   // No coming night is left out, unless the owner says where to stop.
   claim if succeeds and request.until is none {
     every stay in log.bookings {
-      if stay.depart > request.today {
-        stay.depart.day_number() <= log.last_reading().date.day_number() + result.dates.size
-      }
+      if stay.depart > request.today { stay.depart.day_number() <= end_of(result, log) }
     }
   }
+
+  claim if succeeds and request.until is some(until) { until.day_number() < end_of(result, log) }
 
   // Rain that has already fallen is in every year.
   claim if succeeds {
@@ -97,6 +97,11 @@ spec fn starts_at_last_reading(made: Forecast, log: Logbook, house: Setup) -> Bo
     and made.outlook.tank.level == house.shape.liters_at(reading.depth_cm)
     and made.outlook.reserve == house.reserve_liters
     and every i, date in made.dates { date.day_number() == reading.date.day_number() + i }
+}
+
+// The number of the first day that the forecast doesn't reach.
+spec fn end_of(made: Forecast, log: Logbook) -> Int {
+  log.readings[log.readings.size - 1].date.day_number() + made.dates.size
 }
 
 // Whether a year has the booked guests' demand, the loss and the arranged deliveries.

@@ -37,7 +37,8 @@
   a doubtful reading. A gain doesn't count toward showing that a leak has stopped.
 - Loads are ordered as late as they can be, unless ordering earlier leaves the tank less short.
 - An arranged delivery takes one of its day's loads. If it may not fit, even because of a proposed
-  one before it, the report warns of that.
+  one before it, the report warns of that. An order's "least room" is for all of that day's
+  deliveries, arranged ones included.
 - Rain that's recorded since the last reading is used in every replay. Past rain is borrowed from the
   first day that has no record, and a replay is named for the year in which that rain starts. Each
   past year since the first known rain is replayed, or is named because a day's rain is unknown.

@@ -59,19 +59,36 @@ cistern.json describes the house:
 | tanker | `load_liters` and `weekdays`, such as `["tue", "fri"]`. Optionally `loads_per_day` (1), `notice_days` (1), and lists of dates `also_on` and `not_on`. |
 
 ## What's proved
+The proofs start from the files as they were read, the tank's liters and the estimated rates. They
+stop at the report's figures, before those are laid out as text. They cover every run that makes a
+plan, but don't show that a run will make one: indexes and overflow are partly checked as it runs.
+
 - In every replay, the starting water plus rain and deliveries equals use, loss, overflow and the
   remaining water, to the liter, on each day and in total. The tank only overflows when it's full,
   and guests only go without when it's empty (src/water.stet).
-- A plan replays every year that it's given, and each proposed delivery fits in all of them, on top
-  of that day's rain (src/schedule.stet).
-- A plan's list of low days has every day that ends below the reserve in any replay.
-- A plan orders no more loads on a day than were offered for it, and none are offered outside the
-  tanker's days or notice (src/setup.stet). Passing the offers to the plan is only tested.
+- A plan starts from the last reading, and has every day up to the last booked night or `--until`.
+  Every replay has the booked guests' demand, the loss, the arranged deliveries and the rain that's
+  already recorded (src/forecast.stet).
+- Loads are only proposed on the tanker's days, with its notice counted from today, and never more
+  than it has left after the arranged ones (src/setup.stet, src/forecast.stet).
+- Every ordered liter is replayed, and each proposed delivery fits in every replayed year, on top of
+  that day's rain and arranged deliveries (src/schedule.stet).
+- A plan's low days are just those that end below the reserve, or leave guests without, in some
+  replay. Each has the worst year's "lowest" and "guests lack", and just the replays that are low
+  (src/schedule.stet, src/report.stet).
+- An order has the liters that were replayed. "Least room" is the most that could go in after that
+  day's rain and spill in no year, and an amount gets the warning just when it's more than that
+  (src/report.stet).
 
 ## What's only tested
-- That a plan orders water when it's needed. The search isn't exhaustive, so in rare tight cases it
-  names low days that some other schedule would avoid.
+- That a plan orders water when it's needed, and not otherwise. The search isn't exhaustive, so in
+  rare tight cases it names low days that some other schedule would avoid.
 - The estimate, which src/regression.py makes with `statistics.linear_regression` and `median`. It
-  runs in a sandbox, and its answer is checked for range on every run.
-- Finding leaks, the tank's geometry, reading the files, matching dates to past rain, and printing.
-  test/seasons.py works out the built program's replays and low days again, for 21 made-up houses.
+  runs in a sandbox, and its answer is checked for range on every run. That one leak or misreading
+  isn't blamed on the guests is tested on generated logs of nine and twelve periods. It can fail on
+  short logs, and often does below five periods, where the report cautions you.
+- Finding leaks, the tank's geometry, reading the files, looking up a date's rain and deliveries,
+  choosing and naming the past years, and matching dates to their rain.
+- Passing today's date and the rates to the forecast, printing each figure in its row, and the exit
+  code. test/seasons.py works out the built program's replays, least room, warnings and low days
+  again, and checks its orders, for 41 made-up houses.

@@ -39,9 +39,9 @@
 - An arranged delivery takes one of its day's loads. If it may not fit, even because of a proposed
   one before it, the report warns of that. An order's "least room" is for all of that day's
   deliveries, arranged ones included.
-- Rain that's recorded since the last reading is used in every replay. Past rain is borrowed from the
-  first day that has no record, and a replay is named for the year in which that rain starts. Each
-  past year since the first known rain is replayed, or is named because a day's rain is unknown.
+- Rain that's recorded since the last reading is used in every replay. Past rain is borrowed from
+  the first day that has no record, and a replay is named for the year in which that rain starts.
+- Each past year since the first known rain is replayed, or named because a day's rain is unknown.
 - If two rows of rain.csv are more than 365 days apart, the days between them are unknown, not dry.
 - Readings and rain are refused if they're dated after today or a date is repeated. So is a reading
   that's above the overflow by more than the dipstick's error.

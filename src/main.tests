@@ -114,6 +114,23 @@ test "a leak in the latest period is planned for, until it's mended" with scenar
   })
 }
 
+test "a leak is pointed out and planned for, though its week can't be measured" with scenarios {
+  (depth, delivery, rainfall, per_day) = each(
+    ("0", "", "", "1,157"),                                 // The leak empties the tank.
+    ("60", "", "2026-05-30,", "300"),                       // A day's rain is unknown.
+    ("60", "2026-05-25,17420", "2026-05-26,0.1", "2,789"),  // A drizzle falls on a full tank.
+  )
+  with_house(() => {
+    no_earlier_leak = readings.replace("104.8", "125.8")
+    write_file("house/readings.csv", no_earlier_leak.replace("06-01,60", "06-01,{depth}"))
+    write_file("house/deliveries.csv", "date,liters\n{delivery}")
+    write_file("house/rain.csv", rain + rainfall)
+    printed = run_command(command).stdout
+    expect printed.contains("2026-05-25 to 2026-06-01: POSSIBLE LEAK. At least ")
+    expect printed.contains("The leak of {per_day} L a day is assumed to go on.")
+  })
+}
+
 test "a misreading, and a time that couldn't be checked, are named" with scenarios {
   with_house(() => {
     write_file(

@@ -1,4 +1,4 @@
-import ./fixtures { periods_of }
+import ./fixtures { Level, TrueDay, house, lived, periods_of }
 
 const rates = Usage { per_guest: 100, loss: 40, periods_kept: 9 }
 
@@ -59,6 +59,22 @@ type Error = Int where -100 <= it <= 100
 test "readings that are within the dipstick's error raise no alarm" (errors: List<Error>) {
   excess = List.filled_by(max(errors.size - 1, 0), i => errors[i] - errors[i + 1])
   expect described(with_excess(each(1, 3, 7), excess)).is_empty()
+}
+
+test "whatever the weather and however low the tank, a plain leak is found and none is made up" (
+  start: Level,
+  days: [TrueDay; 7],
+) {
+  leak = each(0, 500, 5000, 30_000)
+  log = lived(start, rates.loss + leak, days)
+  found = find(periods.history(log, house()).periods, rates).filter(it => it.kind == :leak)
+  expect found.sum(it => it.missing) <= 7 * leak
+
+  // Rain can only add to what's gone. The dipstick, the guests and the roof may each be off.
+  delivered =
+    log.readings[0].date.through(log.readings[1].date).sum(day => log.deliveries_on(day).sum())
+  gone = start + delivered - house().shape.liters_at(log.last_reading().depth_cm)
+  if gone > 600 + days.sum(day => 115 * day.guests) { expect found.size == 1 }
 }
 
 fn ongoing_rate(days: Int, excess: [Int]) -> Int? {

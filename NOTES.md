@@ -25,7 +25,8 @@
 - Each day, rain comes first, then the tanker, then the loss, and then the guests' use. A day is low
   if it ends below the reserve, or if guests go without.
 - A period between readings is set aside, and named, if its rain is unknown, if its rain would have
-  overflowed with nothing drawn, or if the tank reads as empty at either end.
+  overflowed with nothing drawn, or if the tank reads as empty at either end. It's left out of the
+  estimate, but can still show a leak, going by the least water that must have gone.
 - An estimate takes three measured periods, of which two differ by a guest a night. Periods far from
   the rest are left out of it, and longer ones count for more.
 - Rates are whole liters. A negative use per guest is refused, and a negative loss is fitted again
@@ -34,7 +35,7 @@
   guests' use, 15% of the rain and rounding explain. Short periods are also judged a week at a time.
   A leak that's there for most of the log shows as steady loss.
 - As much too much water is reported as a gain. A leak beside a gain that cancels it is reported as
-  a doubtful reading. A gain doesn't count toward showing that a leak has stopped.
+  a doubtful reading. Only measured periods outside a gain can show that a leak has stopped.
 - Loads are ordered as late as they can be, unless ordering earlier leaves the tank less short.
 - An arranged delivery takes one of its day's loads. If it may not fit, even because of a proposed
   one before it, the report warns of that. An order's "least room" is for all of that day's

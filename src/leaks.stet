@@ -19,17 +19,17 @@ pub fn Finding.per_day(self) -> Int {
 const stretch_days = 7
 
 // The findings are in order. Leaks in a row are joined into one, and so are gains.
-pub fn find(measured: [Period], rates: Usage) -> List<Finding> {
+pub fn find(history: [Period], rates: Usage) -> List<Finding> {
   var found = List<Finding>(), next = 0
   var ordinary_since = 0  // No period from this one on is part of a finding yet.
-  while next < measured.size {
-    period = measured[next]
+  while next < history.size {
+    period = history[next]
     next += 1
-    if measured.get(next) is some(after) and is_misread(period, after, rates) {
+    if history.get(next) is some(after) and is_misread(period, after, rates) {
       found.push(Finding { kind: :misread, period, missing: missing(period, rates) })
       next += 1
     } else {
-      stretch = last_stretch(measured[ordinary_since..next])
+      stretch = last_stretch(history[ordinary_since..next])
       finding = judge(period, rates) else judge(stretch, rates) else continue
       add(edit found, finding)
     }
@@ -41,23 +41,29 @@ pub fn find(measured: [Period], rates: Usage) -> List<Finding> {
 }
 
 // The latest leak, unless the readings since then show that it has stopped.
-pub fn ongoing(found: [Finding], measured: [Period], rates: Usage) -> Finding? {
-  leak = try found.last_where(finding => finding.kind == :leak)
-  since = measured.filter(
-    period => period.from.date >= leak.period.to.date and not is_in_gain(period, found)
-  )
+pub fn ongoing(found: [Finding], history: [Period], rates: Usage) -> Finding? {
+  leaks = found.filter(finding => finding.kind == :leak)
+  evidence = history.filter(period => period.is_measured() and not is_in_gain(period, found))
+
+  // A period that's set aside only shows the least that leaked. So it can raise the rate that was
+  // last measured, but not lower it.
+  last_measured = leaks.find_last_where(leak => leak.period.is_measured()) else 0
+  going_on = leaks[last_measured..].filter(leak => not has_stopped(leak, evidence, rates))
+  going_on.max_by(leak => leak.per_day())
+}
+
+fn has_stopped(leak: Finding, evidence: [Period], rates: Usage) -> Bool {
+  since = evidence.filter(period => period.from.date >= leak.period.to.date)
   days = since.sum(period => period.days())
   lost = since.sum(period => missing(period, rates))
   expected = leak.per_day() * days
 
   // After a week, go by which is nearer, the leak's rate or none. Sooner, the gap has to be plain.
-  has_stopped = if days >= stretch_days {
+  if days >= stretch_days {
     2 * lost < expected
   } else {
     expected - lost > since.sum(period => allowance(period, rates))
   }
-
-  if has_stopped { none } else { leak }
 }
 
 // An unknown amount went in during a gain, so it can't show how much leaked out.
@@ -76,16 +82,20 @@ fn allowance(period: Period, rates: Usage) -> Int {
   usage.doubt(period) + by_guests + by_rounding
 }
 
+fn is_ordinary(period: Period, rates: Usage) -> Bool {
+  missing(period, rates).abs() <= allowance(period, rates)
+}
+
 fn judge(period: Period, rates: Usage) -> Finding? {
   liters = missing(period, rates)
-  if liters.abs() <= allowance(period, rates) { return none }
+  if is_ordinary(period, rates) or (liters < 0 and not period.is_measured()) { return none }
   Finding { kind: if liters > 0 { :leak } else { :gain }, period, missing: liters }
 }
 
 fn is_misread(first: Period, second: Period, rates: Usage) -> Bool {
   (some(a), some(b)) = (judge(first, rates), judge(second, rates)) else return false
   both = joined(first, second) else return false
-  a.kind != b.kind and judge(both, rates) is none
+  a.kind != b.kind and is_ordinary(both, rates)
 }
 
 // Returns none unless the second starts where the first ends.
@@ -97,14 +107,20 @@ fn joined(first: Period, second: Period) -> Period? {
     guest_nights: first.guest_nights + second.guest_nights,
     rain: first.rain + second.rain,
     delivered: first.delivered + second.delivered,
+    set_aside: first.set_aside else second.set_aside,
   }
 }
 
-fn last_stretch(measured: [Period]) -> Period {
-  var stretch = measured[measured.size - 1]
-  for earlier in reverse measured[..measured.size - 1] {
+// A period that's set aside would blur a measured one, so this keeps the two kinds apart.
+fn joined_if_alike(first: Period, second: Period) -> Period? {
+  if first.is_measured() == second.is_measured() { joined(first, second) } else { none }
+}
+
+fn last_stretch(history: [Period]) -> Period {
+  var stretch = history[history.size - 1]
+  for earlier in reverse history[..history.size - 1] {
     if stretch.days() >= stretch_days { break }
-    stretch = joined(earlier, stretch) else break
+    stretch = joined_if_alike(earlier, stretch) else break
   }
 
   stretch
@@ -113,7 +129,7 @@ fn last_stretch(measured: [Period]) -> Period {
 fn add(edit found: List<Finding>, finding: Finding) {
   if edit found.last() is some(last)
       and last.kind == finding.kind
-      and joined(last.period, finding.period) is some(both) {
+      and joined_if_alike(last.period, finding.period) is some(both) {
     last.period = both
     last.missing += finding.missing
   } else {

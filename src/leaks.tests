@@ -61,6 +61,19 @@ test "readings that are within the dipstick's error raise no alarm" (errors: Lis
   expect described(with_excess(each(1, 3, 7), excess)).is_empty()
 }
 
+test "a period that's set aside shows a leak or a misreading, but no gain" {
+  (excess, expected) = each(
+    ([0, 2000], "leak 8-15 2000"),
+    ([1000, 2000], "leak 1-8 1000, leak 8-15 2000"),
+    ([-2000, 2000], "misread 1-8 -2000"),
+    ([-9000, 2000], "gain 1-8 -9000, leak 8-15 2000"),
+    ([2000, -2000], "leak 1-8 2000"),
+  )
+  var weeks = with_excess(7, excess)
+  weeks[1].set_aside = :unknown_rain
+  expect described(weeks).join(", ") == expected
+}
+
 test "whatever the weather and however low the tank, a plain leak is found and none is made up" (
   start: Level,
   days: [TrueDay; 7],
@@ -105,6 +118,13 @@ test "a delivery that wasn't logged doesn't show that a leak has stopped" {
   expect ongoing_rate(7, [700, -10_000, 0]) is none
   expect ongoing_rate(7, [700, 0, -10_000]) is none
   expect ongoing_rate(7, [700, 0, 2000, -2000]) is none
+}
+
+test "a period that's set aside can show that a leak is worse, but not that it's better" {
+  (excess, per_day) = each((0, 200), (700, 200), (2100, 300))
+  var weeks = with_excess(7, [1400, excess])
+  weeks[1].set_aside = :overflow
+  expect ongoing(find(weeks, rates), weeks, rates)?.per_day() == per_day
 }
 
 type Week = Int where 0 <= it < 12

@@ -47,7 +47,7 @@ fn run(options: Options) -> u8 {
   log = Logbook.parse(read_files(options.folder.path()), house, today)
 
   history = periods.history(log, house)
-  rates = usage.estimate(history.periods)
+  rates = usage.estimate(history.measured())
   findings = leaks.find(history.periods, rates)
 
   leak = if options.leak_mended { none } else { leaks.ongoing(findings, history.periods, rates) }

@@ -131,7 +131,7 @@ test "a leak is pointed out and planned for, though its week can't be measured" 
   })
 }
 
-test "a misreading, and a time that couldn't be checked, are named" with scenarios {
+test "a misreading, and a time that couldn't be measured, are named" with scenarios {
   with_house(() => {
     write_file(
       "house/readings.csv",
@@ -140,7 +140,7 @@ test "a misreading, and a time that couldn't be checked, are named" with scenari
     printed = run_command(command).stdout
     expect printed.contains("2026-04-20: the reading looks 1,280 L too low.")
     expect printed.contains(
-      "2026-03-01 to 2026-04-06: not checked, since the tank may have run dry."
+      "2026-03-01 to 2026-04-06: not measured, since the tank may have run dry."
     )
   })
 }

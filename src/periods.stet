@@ -7,11 +7,21 @@ import ./water { Liters }
 // A reading in liters. The truth may be `doubt` liters more or less.
 pub data Sounding { date: Date, liters: Liters, doubt: Liters }
 
-pub data Period { from: Sounding, to: Sounding, guest_nights: Int, rain: Int, delivered: Int }
+// A period that's set aside can show that too much water went, but never that too little did.
+pub data Period {
+  from: Sounding,
+  to: Sounding,
+  guest_nights: Int,
+  rain: Int,  // what's known to have stayed in the tank
+  delivered: Int,
+  set_aside: Reason? = none,
+}
+
+pub fn Period.is_measured(self) -> Bool { @set_aside is none }
 
 pub fn Period.days(self) -> Int { time.days_between(@from.date, @to.date) }
 
-// The water that was used or lost.
+// The water that was used or lost. If the period is set aside, it's the least that was.
 pub fn Period.drawn(self) -> Int { @from.liters + @rain + @delivered - @to.liters }
 
 // Why two readings can't show what was drawn between them.
@@ -23,17 +33,19 @@ pub table Reason | words: Str {
 
 pub data Skipped { from: Date, to: Date, reason: Reason }
 
-// Both lists are in order, and together they cover the first reading to the last.
+// The periods run from the first reading to the last. `skipped` has each run that's set aside.
 pub data History { periods: List<Period> = [], skipped: List<Skipped> = [] }
+
+pub fn History.measured(self) -> List<Period> { @periods.filter(period => period.is_measured()) }
 
 pub fn history(log: Logbook, house: Setup) -> History {
   var found = History {}
   for i in 1..log.readings.size {
     from = sounding(log.readings[i - 1], house)
     to = sounding(log.readings[i], house)
-    period = measure(from, to, log, house.shape.capacity()) catch reason {
+    period = measure(from, to, log, house.shape.capacity())
+    if period.set_aside is some(reason) {
       found.skip(Skipped { from: from.date, to: to.date, reason })
-      continue
     }
 
     found.periods.push(period)
@@ -58,20 +70,28 @@ fn sounding(reading: Reading, house: Setup) -> Sounding {
 }
 
 fn measure(from: Sounding, to: Sounding, log: Logbook, capacity: Liters) -> Period {
-  if from.liters <= from.doubt or to.liters <= to.doubt { fail Reason.empty }
-
   var period = Period { from, to, guest_nights: 0, rain: 0, delivered: 0 }
+  if from.liters <= from.doubt or to.liters <= to.doubt { period.set_aside_for(:empty) }
+
   for date in logbook.dates_until(from.date, to.date) {
-    rain = log.rain_on(date) else fail Reason.unknown_rain
-    period.rain += rain
     period.delivered += log.deliveries_on(date).sum()
     period.guest_nights += log.guests_on(date)
+    rain = log.rain_on(date) else {
+      period.set_aside_for(:unknown_rain)
+      continue
+    }
 
     // The use isn't known yet, so suppose that there was none. A logged delivery is what went into
     // the tank, so only rain can spill.
-    highest = from.liters + period.rain + period.delivered
-    if rain > 0 and highest > capacity { fail Reason.overflow }
+    room = max(capacity - from.liters - period.rain - period.delivered, 0)
+    if rain > room { period.set_aside_for(:overflow) }
+    period.rain += min(rain, room)
   }
 
   period
+}
+
+// The owner is told the first reason.
+fn Period.set_aside_for(edit self, reason: Reason) {
+  if @set_aside is none { @set_aside = reason }
 }

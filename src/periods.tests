@@ -8,7 +8,7 @@ test "a period has what happened on its first date, and not on its last" {
     deliveries: "2026-05-01,4000 2026-05-08,9000",
     rain: "2026-05-01,5 2026-05-08,7",
   )
-  [period] = history(log, house()).periods else panic("there's one period")
+  [period] = history(log, house()).measured() else panic("there's one period")
   expect (period.days(), period.guest_nights, period.drawn(), period.to.doubt) == (7, 7, 2500, 100)
 }
 
@@ -18,7 +18,7 @@ test "periods that can't be measured are set aside, with the reason" {
     rain: "2026-05-01,10 2026-05-02,10.1 2026-05-07,0",
   )
   found = history(log, house())
-  expect found.periods.map(period => period.drawn()) == [1000]
+  expect found.measured().map(period => period.drawn()) == [1000]
   expect found.skipped == [
     Skipped { from: date("2026-05-02"), to: date("2026-05-03"), reason: :overflow },
     Skipped { from: date("2026-05-03"), to: date("2026-05-05"), reason: :empty },
@@ -32,7 +32,7 @@ test "a delivery that needed the week's use to make room is still measured" {
     deliveries: "2026-05-07,10000",
     rain: "2026-05-01,0 2026-05-07,0",
   )
-  expect history(log, house()).periods.map(period => period.drawn()) == [7000]
+  expect history(log, house()).measured().map(period => period.drawn()) == [7000]
 }
 
 test "all of a day's deliveries count, and leave less room for rain" {
@@ -42,7 +42,7 @@ test "all of a day's deliveries count, and leave less room for rain" {
     deliveries: "2026-05-02,4000 2026-05-02,5000",
     rain: "2026-05-01,0 2026-05-07,{mm}",
   )
-  expect history(log, house()).periods.first()?.drawn() == drawn
+  expect history(log, house()).measured().first()?.drawn() == drawn
 }
 
 test "a reading within the dipstick's error of the floor may be an empty tank" {

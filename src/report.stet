@@ -17,11 +17,12 @@ pub fn estimate(rates: Usage, history: History) -> Text {
     "Each guest uses {liters(rates.per_guest)} a night.",
     "The steady loss is {liters(rates.loss)} a day.",
   ]
-  if history.periods.size < enough_periods {
+  measured = history.measured()
+  if measured.size < enough_periods {
     lines.push("With so few periods, one leak or misreading could make these far off.")
   }
 
-  section("Water use, from {rates.periods_kept} of {history.periods.size} measured periods", lines)
+  section("Water use, from {rates.periods_kept} of {measured.size} measured periods", lines)
 }
 
 pub fn findings(found: [Finding], history: History) -> Text {
@@ -31,7 +32,7 @@ pub fn findings(found: [Finding], history: History) -> Text {
   }
 
   for gap in history.skipped {
-    lines.push("{gap.from} to {gap.to}: not checked, since {gap.reason.words}.")
+    lines.push("{gap.from} to {gap.to}: not measured, since {gap.reason.words}.")
   }
 
   section("Leaks", lines)
@@ -41,8 +42,10 @@ fn describe(finding: Finding) -> Text {
   (from, to) = (finding.period.from.date, finding.period.to.date)
   amount = liters(finding.missing.abs())
   match finding.kind {
-    :leak =>
-      "{from} to {to}: POSSIBLE LEAK. {amount} is missing, or {liters(finding.per_day())} a day."
+    :leak => {
+      missing = if finding.period.is_measured() { amount } else { "At least {amount}" }
+      "{from} to {to}: POSSIBLE LEAK. {missing} is missing, or {liters(finding.per_day())} a day."
+    }
     :gain => "{from} to {to}: {amount} more than expected. Is a delivery or rain not logged?"
     :misread =>
       "{to}: the reading looks {amount} too {if finding.missing > 0 { "low" } else { "high" }}."

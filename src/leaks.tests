@@ -127,6 +127,13 @@ test "a period that's set aside can show that a leak is worse, but not that it's
   expect ongoing(find(weeks, rates), weeks, rates)?.per_day() == per_day
 }
 
+test "a leak hasn't stopped just because the tank had nothing left to lose" {
+  var days = List.filled(14, TrueDay { guests: 6 })
+  days[13].load = 10_000
+  history = periods.history(lived(20_000, rates.loss + 2000, days), house()).periods
+  expect ongoing(find(history, rates), history, rates)?.per_day() == 2000
+}
+
 type Week = Int where 0 <= it < 12
 type Wobble = Int where -5 <= it <= 5
 

@@ -1,4 +1,4 @@
-import ./fixtures { date, house, log_of }
+import ./fixtures { Guests, Level, TrueDay, date, house, lived, log_of }
 import ./shape { Mark }
 
 test "a period has what happened on its first date, and not on its last" {
@@ -61,4 +61,20 @@ test "where a tank changes width, a reading is as doubtful as its wider side mak
     Mark { depth_cm: 200.0, liters: 10_000 },
   ])
   expect sounding(Reading { date: date("2026-05-01"), depth_cm: 100.0 }, uneven).doubt == 80
+}
+
+type DayOfWeek = Int where 0 <= it < 7
+
+test "a measured period's draw is all that the guests and the loss called for" (
+  start: Level,
+  guests: [Guests; 7],
+  when: DayOfWeek,
+  event: TrueDay,
+) {
+  loss = each(0, 40, 500, 2000, 5000)
+  var days = guests.map(count => TrueDay { guests: count })
+  days[when] = event
+  for period in history(lived(start, loss, days), house()).measured() {
+    expect period.drawn() == days.sum(day => 100 * day.guests + loss)
+  }
 }

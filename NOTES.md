@@ -25,8 +25,9 @@
 - Each day, rain comes first, then the tanker, then the loss, and then the guests' use. A day is low
   if it ends below the reserve, or if guests go without.
 - A period between readings is set aside, and named, if its rain is unknown, if its rain would have
-  overflowed with nothing drawn, or if the tank reads as empty at either end. It's left out of the
-  estimate, but can still show a leak, going by the least water that must have gone.
+  overflowed with nothing drawn, or if the tank reads as empty at either end or may have run dry
+  before a refill. It's left out of the estimate, but can still show a leak, going by the least
+  water that must have gone.
 - An estimate takes three measured periods, of which two differ by a guest a night. Periods far from
   the rest are left out of it, and longer ones count for more.
 - Rates are whole liters. A negative use per guest is refused, and a negative loss is fitted again

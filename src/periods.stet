@@ -21,8 +21,10 @@ pub fn Period.is_measured(self) -> Bool { @set_aside is none }
 
 pub fn Period.days(self) -> Int { time.days_between(@from.date, @to.date) }
 
+fn Period.supply(self) -> Int { @from.liters + @rain + @delivered }
+
 // The water that was used or lost. If the period is set aside, it's the least that was.
-pub fn Period.drawn(self) -> Int { @from.liters + @rain + @delivered - @to.liters }
+pub fn Period.drawn(self) -> Int { @supply() - @to.liters }
 
 // Why two readings can't show what was drawn between them.
 pub table Reason | words: Str {
@@ -73,7 +75,9 @@ fn measure(from: Sounding, to: Sounding, log: Logbook, capacity: Liters) -> Peri
   var period = Period { from, to, guest_nights: 0, rain: 0, delivered: 0 }
   if from.liters <= from.doubt or to.liters <= to.doubt { period.set_aside_for(:empty) }
 
+  var mornings = List<Morning>()
   for date in logbook.dates_until(from.date, to.date) {
+    mornings.push(Morning { supply: period.supply(), guest_nights: period.guest_nights })
     period.delivered += log.deliveries_on(date).sum()
     period.guest_nights += log.guests_on(date)
     rain = log.rain_on(date) else {
@@ -83,12 +87,29 @@ fn measure(from: Sounding, to: Sounding, log: Logbook, capacity: Liters) -> Peri
 
     // The use isn't known yet, so suppose that there was none. A logged delivery is what went into
     // the tank, so only rain can spill.
-    room = max(capacity - from.liters - period.rain - period.delivered, 0)
+    room = max(capacity - period.supply(), 0)
     if rain > room { period.set_aside_for(:overflow) }
     period.rain += min(rain, room)
   }
 
+  if may_have_run_dry(period, mornings) { period.set_aside_for(:empty) }
   period
+}
+
+// A period's totals up to one of its mornings.
+data Morning { supply: Int, guest_nights: Int }
+
+// The tank can run dry and be refilled between two readings. The rates aren't known yet, so this
+// spreads the draw by days, as if it were all loss, and by guests, as if it were all use.
+fn may_have_run_dry(period: Period, mornings: [Morning]) -> Bool {
+  for days, morning in mornings {
+    by_days = F64(days) / F64(period.days())
+    by_guests = F64(morning.guest_nights) / F64(max(period.guest_nights, 1))
+    left = F64(morning.supply) - F64(period.drawn()) * max(by_days, by_guests)
+    if left <= F64(period.from.doubt) { return true }
+  }
+
+  false
 }
 
 // The owner is told the first reason.

@@ -78,3 +78,10 @@ test "a measured period's draw is all that the guests and the loss called for" (
     expect period.drawn() == days.sum(day => 100 * day.guests + loss)
   }
 }
+
+test "a tank that gets low before its refill is measured, unless it may have been empty" {
+  (start, is_measured) = each((3700, false), (3701, true))
+  var days = List.filled(7, TrueDay { guests: 6 })
+  days[6].load = 10_000
+  expect history(lived(start, 0, days), house()).periods[0].is_measured() == is_measured
+}

@@ -114,6 +114,20 @@ test "a leak in the latest period is planned for, until it's mended" with scenar
   })
 }
 
+test "a leak that has grown is planned for at its latest rate" with scenarios {
+  with_house(() => {
+    grown = readings.replace("06-01,60", "06-01,4")
+    write_file("house/readings.csv", grown + "\n2026-04-20,244.8\n2026-04-13,282.6")
+    write_file(
+      "house/bookings.csv",
+      bookings + "\n2026-04-20,2026-04-27,6\n2026-04-13,2026-04-20,5",
+    )
+    printed = run_command(command).stdout
+    expect printed.contains("2026-05-18 to 2026-06-01: POSSIBLE LEAK. 7,700 L is missing")
+    expect printed.contains("The leak of 800 L a day is assumed to go on.")
+  })
+}
+
 test "a leak is pointed out and planned for, though its week can't be measured" with scenarios {
   (depth, delivery, rainfall, per_day) = each(
     ("0", "", "", "1,157"),                                 // The leak empties the tank.

@@ -112,6 +112,22 @@ test "a new leak is planned for, though an earlier one has stopped" {
   expect ongoing_rate(7, [7000, 0, 0, 1400]) == 200
 }
 
+type LeakRate = Int where 100 <= it <= 10_000
+type PastRates = List<LeakRate> where it.size <= 6
+
+test "however a leak has gone before, it's planned for at its last week's rate" (
+  earlier: PastRates,
+  latest: LeakRate,
+) {
+  weeks = earlier + [latest]
+  expect ongoing_rate(7, weeks.map(rate => 7 * rate)) == latest
+
+  // No one day shows a leak of 232 L or less, so daily readings blur where its week begins. Six
+  // days' readings may be off by 65 L a day.
+  daily = ongoing_rate(1, weeks.flat_map(rate => List.filled(7, Int(rate))))
+  expect daily is some(rate) and (rate - latest).abs() <= if latest > 232 { 0 } else { 65 }
+}
+
 test "a delivery that wasn't logged doesn't show that a leak has stopped" {
   expect ongoing_rate(7, [700, 700 - 10_000]) == 100
   expect ongoing_rate(7, [700, 700 - 10_000, 400]) == 100

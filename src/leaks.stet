@@ -20,6 +20,12 @@ const stretch_days = 7
 
 // The findings are in order. Leaks in a row are joined into one, and so are gains.
 pub fn find(history: [Period], rates: Usage) -> List<Finding> {
+  var found = List<Finding>()
+  for finding in separate_findings(history, rates) { add(edit found, finding) }
+  found
+}
+
+fn separate_findings(history: [Period], rates: Usage) -> List<Finding> {
   var found = List<Finding>(), next = 0
   var ordinary_since = 0  // No period from this one on is part of a finding yet.
   while next < history.size {
@@ -31,7 +37,7 @@ pub fn find(history: [Period], rates: Usage) -> List<Finding> {
     } else {
       stretch = last_stretch(history[ordinary_since..next])
       finding = judge(period, rates) else judge(stretch, rates) else continue
-      add(edit found, finding)
+      found.push(finding)
     }
 
     ordinary_since = next
@@ -40,16 +46,37 @@ pub fn find(history: [Period], rates: Usage) -> List<Finding> {
   found
 }
 
-// The latest leak, unless the readings since then show that it has stopped.
-pub fn ongoing(found: [Finding], history: [Period], rates: Usage) -> Finding? {
+// The latest leak as it was last seen, unless the readings since then show that it has stopped.
+pub fn ongoing(history: [Period], rates: Usage) -> Finding? {
+  found = separate_findings(history, rates)
   leaks = found.filter(finding => finding.kind == :leak)
   evidence = history.filter(period => period.is_measured() and not is_in_gain(period, found))
 
   // A period that's set aside only shows the least that leaked. So it can raise the rate that was
   // last measured, but not lower it.
   last_measured = leaks.find_last_where(leak => leak.period.is_measured()) else 0
-  going_on = leaks[last_measured..].filter(leak => not has_stopped(leak, evidence, rates))
+  var going_on = List<Finding>()
+  for i in last_measured..leaks.size {
+    leak = last_week(leaks[..i + 1], rates)
+    if not has_stopped(leak, evidence, rates) { going_on.push(leak) }
+  }
+
   going_on.max_by(leak => leak.per_day())
+}
+
+// One day gives only a rough rate. So this joins the last leak with those just before it, until it
+// has a week, or the rate plainly changes.
+fn last_week(leaks: [Finding], rates: Usage) -> Finding {
+  var latest = leaks[leaks.size - 1]
+  for earlier in reverse leaks[..leaks.size - 1] {
+    if latest.period.days() >= stretch_days { break }
+    both = earlier.followed_by(latest) else break
+    change = latest.missing - both.per_day() * latest.period.days()
+    if change.abs() > allowance(latest.period, rates) { break }
+    latest = both
+  }
+
+  latest
 }
 
 fn has_stopped(leak: Finding, evidence: [Period], rates: Usage) -> Bool {
@@ -126,12 +153,16 @@ fn last_stretch(history: [Period]) -> Period {
   stretch
 }
 
+// Returns both as one, or none unless the next carries straight on from this one.
+fn Finding.followed_by(self, next: Finding) -> Finding? {
+  if next.kind != @kind { return none }
+  period = try joined_if_alike(@period, next.period)
+  Finding { kind: @kind, period, missing: @missing + next.missing }
+}
+
 fn add(edit found: List<Finding>, finding: Finding) {
-  if edit found.last() is some(last)
-      and last.kind == finding.kind
-      and joined_if_alike(last.period, finding.period) is some(both) {
-    last.period = both
-    last.missing += finding.missing
+  if edit found.last() is some(last) and last.followed_by(finding) is some(both) {
+    last = both
   } else {
     found.push(finding)
   }

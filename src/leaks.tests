@@ -91,8 +91,7 @@ test "whatever the weather and however low the tank, a plain leak is found and n
 }
 
 fn ongoing_rate(days: Int, excess: [Int]) -> Int? {
-  measured = with_excess(days, excess)
-  ongoing(find(measured, rates), measured, rates)?.per_day()
+  ongoing(with_excess(days, excess), rates)?.per_day()
 }
 
 test "a leak goes on until the readings show that it has stopped" {
@@ -110,6 +109,12 @@ test "after a week, a leak has stopped if less than half as much goes missing" {
 
 test "a new leak is planned for, though an earlier one has stopped" {
   expect ongoing_rate(7, [7000, 0, 0, 1400]) == 200
+}
+
+test "daily readings give a leak's rate over a week, unless it has plainly changed since" {
+  expect ongoing_rate(1, [900, 500, 300, 500, 300, 500, 300, 400]) == 400
+  expect ongoing_rate(1, [500, 300, 500, 300]) == 400
+  expect ongoing_rate(1, [400, 400, 400, 400, 400, 2000, 2000]) == 2000
 }
 
 type LeakRate = Int where 100 <= it <= 10_000
@@ -140,14 +145,14 @@ test "a period that's set aside can show that a leak is worse, but not that it's
   (excess, per_day) = each((0, 200), (700, 200), (2100, 300))
   var weeks = with_excess(7, [1400, excess])
   weeks[1].set_aside = :overflow
-  expect ongoing(find(weeks, rates), weeks, rates)?.per_day() == per_day
+  expect ongoing(weeks, rates)?.per_day() == per_day
 }
 
 test "a leak hasn't stopped just because the tank had nothing left to lose" {
   var days = List.filled(14, TrueDay { guests: 6 })
   days[13].load = 10_000
   history = periods.history(lived(20_000, rates.loss + 2000, days), house()).periods
-  expect ongoing(find(history, rates), history, rates)?.per_day() == 2000
+  expect ongoing(history, rates)?.per_day() == 2000
 }
 
 type Week = Int where 0 <= it < 12

@@ -178,3 +178,14 @@ test "with rates estimated from the same rough log, just the faulty week is poin
   expected: Kind = if kind == :misread and week == 11 { :leak } else { kind }
   expect find(measured, estimated).map(it => (it.kind, it.period)) == [(expected, measured[week])]
 }
+
+// A generated case found this.
+test "a misreading in the quiet weeks isn't taken for a leak, though the busy weeks vary" {
+  guests = [0, 2, 5, 9, 12, 11, 7, 3, 1, 0, 10, 6]
+  per_guest = [100, 102, 105, 102, 97, 95, 104, 105, 96, 100, 100, 100]
+  var draws = List.filled_by(12, i => (guests[i], 7 * (guests[i] * per_guest[i] + 40)))
+  draws[8].1 += 4000
+  draws[9].1 -= 4000
+  measured = periods_of(7, draws)
+  expect find(measured, usage.estimate(measured)).map(it => it.kind) == [:misread]
+}

@@ -25,6 +25,20 @@ test "a period that's off by no more than the dipstick's error is used" {
   expect estimate(measured).periods_kept == kept
 }
 
+test "however guests' use ordinarily varies, the loss agrees with the empty weeks" (
+  is_thirsty: [Bool; 12],
+) {
+  swing = each(5, 10, 15)
+  guests = [0, 2, 5, 9, 12, 11, 7, 3, 1, 0, 10, 6]
+  draws = List.filled_by(12, i => {
+    per_guest = if is_thirsty[i] { 100 + swing } else { 100 - swing }
+    (guests[i], 7 * (guests[i] * per_guest + 40))
+  })
+
+  // The dipstick allows an empty week to be off by 200 liters.
+  expect 7 * (estimate(periods_of(7, draws)).loss - 40).abs() <= 200
+}
+
 type Week = Int where 0 <= it < 9
 
 test "one leak or one misread dipstick isn't blamed on the guests" (

@@ -12,22 +12,22 @@ Python, beside the program.
 example/ is a made-up house. Here is part of its report:
 
     Water use, from 57 of 61 measured periods
-      Each guest uses 110 L a night.
-      The steady loss is 37 L a day.
+      Each guest uses 111 L a night.
+      The steady loss is 36 L a day.
 
     Leaks
-      2025-06-09: the reading looks 1,481 L too low.
-      2025-09-08 to 2025-09-22: POSSIBLE LEAK. 5,572 L is missing, or 398 L a day.
+      2025-06-09: the reading looks 1,450 L too low.
+      2025-09-08 to 2025-09-22: POSSIBLE LEAK. 5,485 L is missing, or 392 L a day.
 
     Deliveries to order
       date            loads  liters  least room
-      Fri 2026-05-22      1  10,000      33,355
-      Fri 2026-06-12      1  10,000      33,372
+      Fri 2026-05-22      1  10,000      33,435
+      Fri 2026-06-12      1  10,000      33,515
 
     Replays with those deliveries, in liters
       rain of   start    rain   tanker      use   loss  overflow  remaining
-      2020     16,960   9,353  130,000  128,920  6,179         0     21,214
-      2021     16,960     690  130,000  128,920  6,179         0     12,551
+      2020     16,960   9,353  130,000  130,092  6,012         0     20,209
+      2021     16,960     690  130,000  130,092  6,012         0     11,546
 
     Days below the reserve
       None, in any replayed year.

@@ -4,7 +4,8 @@ Least squares alone would blame a leak on the guests. So a rough line, which a f
 can't move, first picks out the ordinary periods, and the regression runs on those.
 """
 from itertools import combinations
-from statistics import linear_regression, median
+from math import sqrt
+from statistics import fmean, linear_regression, median
 
 from stet import Line
 
@@ -43,21 +44,30 @@ def fit(samples, variation):
     # If the readings are rougher than the owner thinks, go by how rough they are.
     limit = max(1, 3 * median(distance(s, best) for s in samples))
     kept = [s for s in samples if distance(s, best) <= limit]
-    return least_squares(kept)
+
+    # A long period's average is surer than a short one's, and a quiet one's than a busy one's.
+    weights = [s.days / (least_doubt + doubt_per_guest * s.guests) ** 2 for s in kept]
+    return least_squares(kept, weights)
 
 
-def least_squares(kept):
-    if max(s.guests for s in kept) - min(s.guests for s in kept) < MIN_SPREAD:
+def least_squares(kept, weights):
+    guests, liters = [s.guests for s in kept], [s.liters for s in kept]
+    if max(guests) - min(guests) < MIN_SPREAD:
         return None
 
-    # One point for each day, since a long period's average is surer than a short one's.
-    guests = [s.guests for s in kept for _ in range(s.days)]
-    liters = [s.liters for s in kept for _ in range(s.days)]
-    per_guest, loss = linear_regression(guests, liters)
-    if loss < 0:
-        # A tank can't make water, so the best possible line is the best one with no loss.
-        per_guest, loss = linear_regression(guests, liters, proportional=True)
-    return Line(per_guest, loss, len(kept))
+    def best_through(x, y):
+        """linear_regression takes no weights, so this scales each point by the root of its own."""
+        slope, _ = linear_regression(
+            [(it - x) * sqrt(weight) for it, weight in zip(guests, weights)],
+            [(it - y) * sqrt(weight) for it, weight in zip(liters, weights)],
+            proportional=True,
+        )
+        return Line(slope, y - slope * x, len(kept))
+
+    # The best line passes through the average. But a tank can't make water, so if that one's loss
+    # is negative, the best possible line is the best one with no loss.
+    line = best_through(fmean(guests, weights), fmean(liters, weights))
+    return line if line.loss >= 0 else best_through(0, 0)
 
 
 def median_line(samples):

@@ -1,9 +1,9 @@
 import ./fixtures { periods_of }
 import ./regression { Line }
 
-test "rough readings give the least squares line" {
+test "rough readings give the weighted least squares line" {
   measured = periods_of(1, [(0, 50), (2, 260), (4, 540), (6, 750)])
-  expect estimate(measured) == Usage { per_guest: 119, loss: 43, periods_kept: 4 }
+  expect estimate(measured) == Usage { per_guest: 119, loss: 44, periods_kept: 4 }
 }
 
 test "a long period counts for more than a short one" {

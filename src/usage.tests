@@ -62,6 +62,21 @@ test "a leak that lasts through the busiest weeks isn't blamed on the guests" {
   expect estimate(periods_of(7, draws)) == Usage { per_guest: 110, loss: 35, periods_kept: 6 }
 }
 
+// A season in which each guest uses 110 liters and 35 are lost a day, with a leak in some weeks.
+fn read_daily(leak: Int, first_week: Int, weeks: Int) -> List<Period> {
+  var draws = List<(Int, Int)>()
+  for week, guests in [0, 1, 0, 2, 3, 5, 4, 7, 6, 9, 8, 10, 9, 11, 10, 8] {
+    leaked = if first_week <= week < first_week + weeks { leak } else { 0 }
+    draws.grow_by(7, (guests, 110 * guests + 35 + leaked))
+  }
+
+  periods_of(1, draws)
+}
+
+test "a slow leak in high season isn't blamed on the guests when the tank is read daily" {
+  expect estimate(read_daily(300, 12, 4)) == Usage { per_guest: 110, loss: 35, periods_kept: 84 }
+}
+
 test "the loss is never less than nothing" {
   measured = periods_of(1, [(2, 180), (4, 400), (6, 620)])
   expect estimate(measured) == Usage { per_guest: 101, loss: 0, periods_kept: 3 }

@@ -77,6 +77,19 @@ test "a slow leak in high season isn't blamed on the guests when the tank is rea
   expect estimate(read_daily(300, 12, 4)) == Usage { per_guest: 110, loss: 35, periods_kept: 84 }
 }
 
+type WeekOfSeason = Int where 0 <= it < 16
+type FewWeeks = Int where 1 <= it <= 4
+type SlowLeak = Int where 300 <= it <= 800  // The busiest week may be off by 210 liters a day.
+
+test "a leak that a week's readings show is in neither rate, whenever it comes" (
+  leak: SlowLeak,
+  first_week: WeekOfSeason,
+  weeks: FewWeeks,
+) {
+  found = estimate(read_daily(leak, first_week, weeks))
+  expect (found.per_guest, found.loss) == (110, 35)
+}
+
 test "the loss is never less than nothing" {
   measured = periods_of(1, [(2, 180), (4, 400), (6, 620)])
   expect estimate(measured) == Usage { per_guest: 101, loss: 0, periods_kept: 3 }

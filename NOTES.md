@@ -29,7 +29,8 @@
   before a refill. It's left out of the estimate, but can still show a leak, going by the least
   water that must have gone.
 - An estimate takes three measured periods, of which two differ by a guest a night. Periods far from
-  the rest are left out of it, and longer and quieter ones count for more.
+  the rest are left out of it, and so are whole weeks of short periods, once there are five. Longer
+  and quieter periods count for more.
 - Rates are whole liters. A negative use per guest is refused, and a negative loss is fitted again
   as no loss.
 - A period suggests a leak if more is missing than the dipstick's error at both ends, 15% of the

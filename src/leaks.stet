@@ -1,6 +1,6 @@
 // Points out the periods whose readings the estimated use doesn't explain.
-import ./periods { Period }
-import ./usage { Usage }
+import ./periods { Period, joined }
+import ./usage { Usage, stretch_days }
 
 pub type Kind =
   | leak     // water went missing
@@ -13,10 +13,6 @@ pub data Finding { kind: Kind, period: Period, missing: Int }
 pub fn Finding.per_day(self) -> Int {
   @missing.mul_div(1, @period.days(), :half_up) else panic("a period lasts at least a day")
 }
-
-// A slow leak can hide in the dipstick's error from one day to the next, so periods that look
-// ordinary are also judged together, this many days at a time.
-const stretch_days = 7
 
 // The findings are in order. Leaks in a row are joined into one, and so are gains.
 pub fn find(history: [Period], rates: Usage) -> List<Finding> {
@@ -123,19 +119,6 @@ fn is_misread(first: Period, second: Period, rates: Usage) -> Bool {
   (some(a), some(b)) = (judge(first, rates), judge(second, rates)) else return false
   both = joined(first, second) else return false
   a.kind != b.kind and is_ordinary(both, rates)
-}
-
-// Returns none unless the second starts where the first ends.
-fn joined(first: Period, second: Period) -> Period? {
-  if first.to != second.from { return none }
-  Period {
-    from: first.from,
-    to: second.to,
-    guest_nights: first.guest_nights + second.guest_nights,
-    rain: first.rain + second.rain,
-    delivered: first.delivered + second.delivered,
-    set_aside: first.set_aside else second.set_aside,
-  }
 }
 
 // A period that's set aside would blur a measured one, so this keeps the two kinds apart.

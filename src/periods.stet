@@ -26,6 +26,19 @@ fn Period.supply(self) -> Int { @from.liters + @rain + @delivered }
 // The water that was used or lost. If the period is set aside, it's the least that was.
 pub fn Period.drawn(self) -> Int { @supply() - @to.liters }
 
+// Returns none unless the second starts where the first ends.
+pub fn joined(first: Period, second: Period) -> Period? {
+  if first.to != second.from { return none }
+  Period {
+    from: first.from,
+    to: second.to,
+    guest_nights: first.guest_nights + second.guest_nights,
+    rain: first.rain + second.rain,
+    delivered: first.delivered + second.delivered,
+    set_aside: first.set_aside else second.set_aside,
+  }
+}
+
 // Why two readings can't show what was drawn between them.
 pub table Reason | words: Str {
   unknown_rain   | "rain.csv doesn't cover it"

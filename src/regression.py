@@ -3,7 +3,7 @@
 Least squares alone would blame a leak on the guests. So a rough line, which a few wild periods
 can't move, first picks out the ordinary periods, and the regression runs on those.
 """
-from itertools import combinations
+from itertools import combinations, compress
 from math import sqrt
 from statistics import fmean, linear_regression, median
 
@@ -18,8 +18,27 @@ PARTNERS = 40
 # A rough line is judged by about this many.
 JUDGES = 1000
 
+# It takes this many stretches to tell which are the odd ones, since a misreading spoils two.
+MIN_STRETCHES = 5
 
-def fit(samples, variation):
+
+def fit(stretches, variation):
+    samples = [part for stretch in stretches for part in stretch.parts]
+    weights = weigh(samples, variation)
+    if weights is None:
+        return None
+
+    # Also leave out the parts of an odd stretch, if there's still a line without them.
+    wholes = weigh([stretch.whole for stretch in stretches], variation)
+    if wholes and len(wholes) >= MIN_STRETCHES:
+        is_ordinary = [weight > 0 for s, weight in zip(stretches, wholes) for _ in s.parts]
+        if line := least_squares(compress(zip(samples, weights), is_ordinary)):
+            return line
+    return least_squares(zip(samples, weights))
+
+
+def weigh(samples, variation):
+    """Each sample's weight, which is 0 if it's far from the rest. None if there's no line."""
     rough = median_line(samples)
     if rough is None:
         return None
@@ -43,15 +62,19 @@ def fit(samples, variation):
 
     # If the readings are rougher than the owner thinks, go by how rough they are.
     limit = max(1, 3 * median(distance(s, best) for s in samples))
-    kept = [s for s in samples if distance(s, best) <= limit]
 
-    # A long period's average is surer than a short one's, and a quiet one's than a busy one's.
-    weights = [s.days / (least_doubt + doubt_per_guest * s.guests) ** 2 for s in kept]
-    return least_squares(kept, weights)
+    def weight(sample):
+        """A long period's average is surer than a short one's, and so is a quiet one's."""
+        return sample.days / (least_doubt + doubt_per_guest * sample.guests) ** 2
+
+    return [weight(s) if distance(s, best) <= limit else 0 for s in samples]
 
 
-def least_squares(kept, weights):
-    guests, liters = [s.guests for s in kept], [s.liters for s in kept]
+def least_squares(weighted):
+    kept = [(s.guests, s.liters, weight) for s, weight in weighted if weight > 0]
+    if not kept:
+        return None
+    guests, liters, weights = zip(*kept)
     if max(guests) - min(guests) < MIN_SPREAD:
         return None
 

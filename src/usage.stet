@@ -1,7 +1,7 @@
 // Estimates the use per guest and the steady loss, and checks what Python says before it's used.
 import ./periods { Period }
 import ./problem { Problem }
-import ./regression { Regression, Sample }
+import ./regression { Regression, Sample, Stretch }
 import ./water { Liters }
 
 // Liters for each guest each night, and liters a day. It rests on `periods_kept` periods.
@@ -13,6 +13,10 @@ const min_periods = 3
 // How far guests' use, and the roof's yield, may ordinarily be from their averages.
 pub const variation_percent = 15
 
+// A slow leak can hide in the dipstick's error from one day to the next, so periods that look
+// ordinary are also judged together, this many days at a time.
+pub const stretch_days = 7
+
 pub fn estimate(measured: [Period]) -> Usage {
   if measured.size < min_periods {
     fail cant_estimate(
@@ -21,7 +25,7 @@ pub fn estimate(measured: [Period]) -> Usage {
     )
   }
 
-  :ok(answer) = Regression.fit(measured.map(sample), F64(variation_percent) / 100.0)
+  :ok(answer) = Regression.fit(stretches(measured), F64(variation_percent) / 100.0)
     else fail cant_estimate("Python gave no answer")
   line = answer else fail cant_estimate("it takes readings from both busier and quieter times")
   (some(per_guest), some(loss)) = (whole_liters(line.per_guest), whole_liters(line.loss))
@@ -40,6 +44,23 @@ fn whole_liters(amount: F64) -> Liters? { Liters.of(try amount.round().to_int())
 // How far the dipstick and the roof's yield could have moved a period's measured draw.
 pub fn doubt(period: Period) -> Int {
   period.from.doubt + period.to.doubt + period.rain * variation_percent / 100
+}
+
+// Groups the periods, with as many in a row as fit in `stretch_days`.
+fn stretches(measured: [Period]) -> List<Stretch> {
+  var made = List<Stretch>(), start = 0
+  while start < measured.size {
+    var whole = measured[start], end = start + 1
+    while measured.get(end) is some(next) and whole.days() + next.days() <= stretch_days {
+      whole = periods.joined(whole, next) else break
+      end += 1
+    }
+
+    made.push(Stretch { whole: sample(whole), parts: measured[start..end].map(sample) })
+    start = end
+  }
+
+  made
 }
 
 fn sample(period: Period) -> Sample {

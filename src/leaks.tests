@@ -117,6 +117,12 @@ test "daily readings give a leak's rate over a week, unless it has plainly chang
   expect ongoing_rate(1, [400, 400, 400, 400, 400, 2000, 2000]) == 2000
 }
 
+test "a steady leak is one leak, though rough daily readings only show it on some days" {
+  excess = [400, 0, 400, 0, 400, 0, 400]
+  expect described(with_excess(1, excess)) == ["leak 1-8 1600"]
+  expect ongoing_rate(1, excess) == 229
+}
+
 type LeakRate = Int where 100 <= it <= 10_000
 type PastRates = List<LeakRate> where it.size <= 6
 

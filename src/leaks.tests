@@ -139,6 +139,17 @@ test "however a leak has gone before, it's planned for at its last week's rate" 
   expect daily is some(rate) and (rate - latest).abs() <= if latest > 232 { 0 } else { 65 }
 }
 
+type SlowRate = Int where 100 <= it <= 500
+
+test "the dipstick's errors don't split a steady leak, and count only once in a week's rate" (
+  leak: SlowRate,
+  errors: [Error; 22],
+) {
+  excess = List.filled_by(21, i => leak + errors[i] - errors[i + 1])
+  expect find(with_excess(1, excess), rates).map(it => it.kind) == [:leak]
+  expect ongoing_rate(1, excess) is some(rate) and (rate - leak).abs() <= 29
+}
+
 test "a delivery that wasn't logged doesn't show that a leak has stopped" {
   expect ongoing_rate(7, [700, 700 - 10_000]) == 100
   expect ongoing_rate(7, [700, 700 - 10_000, 400]) == 100

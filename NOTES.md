@@ -35,7 +35,8 @@
   as no loss.
 - A period suggests a leak if more is missing than the dipstick's error at both ends, 15% of the
   guests' use, 15% of the rain and rounding explain. Short periods are also judged a week at a time.
-  A leak that's there for most of the log shows as steady loss.
+  Leaks less than a week apart are one leak. A leak that's there for most of the log shows as steady
+  loss.
 - As much too much water is reported as a gain. A leak beside a gain that cancels it is reported as
   a doubtful reading. Only measured periods outside a gain can show that a leak has stopped.
 - A leak is planned for at its last week's rate, or that of its last days if it has plainly changed.

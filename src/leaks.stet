@@ -33,6 +33,11 @@ fn separate_findings(history: [Period], rates: Usage) -> List<Finding> {
     } else {
       stretch = last_stretch(history[ordinary_since..next])
       finding = judge(period, rates) else judge(stretch, rates) else continue
+      if found.last() is some(last)
+          and lull(last, history[ordinary_since..next - 1], finding, rates) is some(between) {
+        found.push(between)
+      }
+
       found.push(finding)
     }
 
@@ -40,6 +45,20 @@ fn separate_findings(history: [Period], rates: Usage) -> List<Finding> {
   }
 
   found
+}
+
+// Rough readings show a steady leak on some days and hide it on others. Returns the few ordinary
+// days between two leaks as a leak too, unless they cancel the second out.
+fn lull(before: Finding, ordinary: [Period], after: Finding, rates: Usage) -> Finding? {
+  if before.kind != :leak or after.kind != :leak or ordinary.is_empty() { return none }
+  period = last_stretch(ordinary)
+  liters = missing(period, rates)
+  is_lull = period.from == before.period.to
+    and period.to == after.period.from
+    and period.days() < stretch_days
+    and [before.period, period, after.period].all(it => it.is_measured())
+    and liters + after.missing > 0
+  if is_lull { Finding { kind: :leak, period, missing: liters } } else { none }
 }
 
 // The latest leak as it was last seen, unless the readings since then show that it has stopped.

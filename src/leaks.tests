@@ -123,6 +123,17 @@ test "a steady leak is one leak, though rough daily readings only show it on som
   expect ongoing_rate(1, excess) == 229
 }
 
+test "two leaks stay apart if a week comes between them, or water that cancels the second" {
+  expect described(with_excess(1, [400, 0, 0, 0, 0, 0, 0, 400])) == ["leak 1-9 800"]
+  expect described(with_excess(1, [400, 0, 0, 0, 0, 0, 0, 0, 400])).size == 2
+  expect described(with_excess(7, [700, 0, 700])).size == 2
+  expect described(with_excess(1, [400, -120, -120, 240])) == ["leak 1-2 400", "leak 4-5 240"]
+}
+
+test "whatever the readings, a leak that's planned for takes water away" (excess: List<i16>) {
+  expect (ongoing_rate(each(1, 3), excess.map(liters => Int(liters))) else 1) > 0
+}
+
 type LeakRate = Int where 100 <= it <= 10_000
 type PastRates = List<LeakRate> where it.size <= 6
 

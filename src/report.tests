@@ -1,5 +1,6 @@
 import ./fixtures { date, periods_of }
 import ./schedule { Outlook }
+import ./usage
 import ./water { Flows, Liters, Tank }
 
 // One day for a tank of 100 liters, with a reserve of 20, loads of 5 and no tanker. Each year from
@@ -62,4 +63,10 @@ test "an estimate from fewer than five periods comes with a caution" {
   history = History { periods: periods_of(7, List.filled(count, (0, 280))) }
   printed = estimate(Usage { per_guest: 100, loss: 40, periods_kept: 3 }, history)
   expect printed.contains("one leak or misreading could make these far off") == (count < 5)
+}
+
+test "a long winter's log with one busy week comes with a caution" {
+  // The last reading is 10 cm too high, which hides 1,000 of the 1,400 liters that guests used.
+  history = History { periods: periods_of(7, List.filled(19, (0, 280)) + [(2, 680)]) }
+  expect estimate(usage.estimate(history.periods), history).contains("could make these far off")
 }

@@ -1,4 +1,4 @@
-import ./fixtures { date, periods_of }
+import ./fixtures { Guests, date, periods_of }
 import ./schedule { Outlook }
 import ./usage
 import ./water { Flows, Liters, Tank }
@@ -69,4 +69,26 @@ test "a long winter's log with one busy week comes with a caution" {
   // The last reading is 10 cm too high, which hides 1,000 of the 1,400 liters that guests used.
   history = History { periods: periods_of(7, List.filled(19, (0, 280)) + [(2, 680)]) }
   expect estimate(usage.estimate(history.periods), history).contains("could make these far off")
+}
+
+type Season = List<Guests> where 1 <= it.size <= 10
+
+test "whatever the bookings, one large fault leaves the rates right or the owner cautioned" (
+  season: Season,
+  position: u8,
+  excess: u16,
+  is_misread: Bool,
+) {
+  // The season may be followed by a long time with the house closed, or full.
+  weeks = season + each([], List.filled(10, Guests(0)), List.filled(10, Guests(12)))
+  var draws = weeks.map(guests => (Int(guests), 7 * (100 * guests + 40)))
+  week = position % season.size
+  fault = each(1, -1) * (4000 + Int(excess))
+  draws[week].1 += fault
+  if is_misread and week + 1 < weeks.size { draws[week + 1].1 -= fault }
+
+  history = History { periods: periods_of(7, draws) }
+  rates = usage.estimate(history.periods) catch _ { return }  // A refusal misleads nobody.
+  expect (rates.per_guest, rates.loss) == (100, 40)
+    or estimate(rates, history).contains("could make these far off")
 }

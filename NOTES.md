@@ -1,9 +1,9 @@
 # Notes
 
 ## Open questions
-- **Should a very short log be refused?** Rule 6 can't be kept unless the good periods outnumber the
-  bad: of three periods, any two are on a line. With three or four, we still plan, and the report
-  says that the rates could be far off. With five or six, the rule still fails now and then.
+- **Should a log with few busy or few quiet periods be refused?** Rule 6 can't be kept unless good
+  periods outnumber the bad at both ends of the line: if only one week had guests, a leak in it
+  looks just like their use. We still plan, and the report says that the rates could be far off.
 - **What if a dry year needs a load that a wet year has no room for?** The spec says that a delivery
   must fit in every year, so the load isn't proposed, and the dry year's low days are named.
 - **Should the plan assume that a leak goes on?** The spec doesn't say. Running dry is the worse
@@ -31,6 +31,8 @@
 - An estimate takes three measured periods, of which two differ by a guest a night. Periods far from
   the rest are left out of it, and so are whole weeks of short periods, once there are five. Longer
   and quieter periods count for more.
+- The estimate has a caution unless its four busiest and four quietest periods are apart by more
+  than a third of the whole range of guests a night.
 - Rates are whole liters. A negative use per guest is refused, and a negative loss is fitted again
   as no loss.
 - A period suggests a leak if more is missing than the dipstick's error at both ends, 15% of the

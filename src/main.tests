@@ -46,6 +46,7 @@ test "the whole report" with scenarios {
     Water use, from 4 of 5 measured periods
       Each guest uses 100 L a night.
       The steady loss is 40 L a day.
+      With few busy or few quiet periods, one leak or misreading could make these far off.
 
     Leaks
       2026-05-18 to 2026-05-25: POSSIBLE LEAK. 2,100 L is missing, or 300 L a day.

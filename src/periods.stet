@@ -21,6 +21,8 @@ pub fn Period.is_measured(self) -> Bool { @set_aside is none }
 
 pub fn Period.days(self) -> Int { time.days_between(@from.date, @to.date) }
 
+pub fn Period.guests_per_night(self) -> F64 { F64(@guest_nights) / F64(@days()) }
+
 fn Period.supply(self) -> Int { @from.liters + @rain + @delivered }
 
 // The water that was used or lost. If the period is set aside, it's the least that was.

@@ -9,17 +9,16 @@ import ./schedule { Plan }
 import ./usage { Usage }
 import ./water { Liters }
 
-// A misreading spoils two periods, so it takes this many for the good ones to outnumber them.
-const enough_periods = 5
-
 pub fn estimate(rates: Usage, history: History) -> Text {
   var lines: List<Text> = [
     "Each guest uses {liters(rates.per_guest)} a night.",
     "The steady loss is {liters(rates.loss)} a day.",
   ]
   measured = history.measured()
-  if measured.size < enough_periods {
-    lines.push("With so few periods, one leak or misreading could make these far off.")
+  if usage.is_fragile(measured) {
+    lines.push(
+      "With few busy or few quiet periods, one leak or misreading could make these far off."
+    )
   }
 
   section("Water use, from {rates.periods_kept} of {measured.size} measured periods", lines)

@@ -58,11 +58,19 @@ test "a low day has its worst year's figures, wherever that year comes" {
     == "  Tue 2026-06-02       {figures}"
 }
 
-test "an estimate from fewer than five periods comes with a caution" {
-  count = each(3..7)
-  history = History { periods: periods_of(7, List.filled(count, (0, 280))) }
+test "an estimate comes with a caution unless four busy and four quiet periods are well apart" {
+  (guests, is_cautioned): (List<Int>, Bool) = each(
+    ([0, 5, 9], true),
+    ([0, 0, 9, 9], true),
+    ([0, 9, 0, 9, 0, 9, 0, 9], false),
+    ([0, 9, 0, 9, 0, 9, 0, 0], true),
+    ([0, 9, 0, 9, 0, 9, 9, 9], true),
+    ([0, 0, 0, 0, 3, 3, 3, 9], true),
+    ([0, 0, 0, 0, 4, 4, 4, 9], false),
+  )
+  history = History { periods: periods_of(7, guests.map(count => (count, 280))) }
   printed = estimate(Usage { per_guest: 100, loss: 40, periods_kept: 3 }, history)
-  expect printed.contains("one leak or misreading could make these far off") == (count < 5)
+  expect printed.contains("one leak or misreading could make these far off") == is_cautioned
 }
 
 test "a long winter's log with one busy week comes with a caution" {

@@ -37,6 +37,18 @@ pub fn estimate(measured: [Period]) -> Usage {
   Usage { per_guest, loss, periods_kept: line.kept }
 }
 
+// A misreading spoils two periods, in opposite directions, so it takes two more to outvote them.
+const enough_at_each_end = 4
+
+// Whether one leak or misreading could decide the estimate. However long the log is, the line rests
+// on its busiest and quietest periods, which have to be well apart.
+pub fn is_fragile(measured: [Period]) -> Bool {
+  if measured.size < 2 * enough_at_each_end { return true }
+  guests = measured.map(period => period.guests_per_night()).sorted_by(count => count)
+  (quiet, busy) = (guests[enough_at_each_end - 1], guests[guests.size - enough_at_each_end])
+  busy - quiet <= (guests[guests.size - 1] - guests[0]) / 3.0
+}
+
 fn cant_estimate(why: Str) -> Problem { Problem { message: "can't estimate the use: {why}" } }
 
 fn whole_liters(amount: F64) -> Liters? { Liters.of(try amount.round().to_int()) }
@@ -67,7 +79,7 @@ fn sample(period: Period) -> Sample {
   days = F64(period.days())
   Sample {
     days: period.days(),
-    guests: F64(period.guest_nights) / days,
+    guests: period.guests_per_night(),
     liters: F64(period.drawn()) / days,
     doubt: F64(doubt(period)) / days,
   }

@@ -91,6 +91,17 @@ test "a wet year's storm blocks the load, so the dry year's low days are named" 
   })
 }
 
+test "a booking for next year doesn't keep last year's drought out of the plan" with scenarios {
+  with_house(() => {
+    write_file("house/cistern.json", house_json.replace(`"tue", "fri"`, `"mon"`))
+    write_file("house/rain.csv", rain.replace("2025-06-03,50", "2025-06-03,0\n2024-06-03,50"))
+    write_file("house/bookings.csv", bookings + each("", "\n2027-06-05,2027-06-06,1"))
+    ended = run_command(command)
+    expect ended.exit_code == 1
+    expect ended.stdout.contains("Thu 2026-06-04   2,640            0  2025\n")
+  })
+}
+
 test "an arranged delivery is counted, with a warning if it may not fit" with scenarios {
   (amount, line) = each(
     (24_840, "Tue 2026-06-02: 24,840 L.\n"),

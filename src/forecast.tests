@@ -41,6 +41,18 @@ test "each past year lends its rain, except to days whose own is recorded" {
   expect rains(made) == [[500, 0, 0, 0, 0, 200], [500, 0, 400, 0, 0, 0]]
 }
 
+type DaysAhead = Int where 0 <= it <= 1200
+
+test "however far a plan runs, each whole past year is replayed with its own rain" (
+  days: DaysAhead,
+) {
+  rain = "2023-01-01,0 2023-06-01,3 2024-01-01,0 2024-06-01,4 2025-06-01,5 2026-05-31,0"
+  until = Date.from_day_number(request.today.day_number() + days)
+  made = forecast(log_of("2026-06-01,120", rain: rain), house(), Request { ..request, until })
+  expect made.years == [2023, 2024, 2025] and made.gaps.is_empty()
+  expect rains(made).map(year => year.first_items(365).sum()) == [300, 400, 500]
+}
+
 test "a year with a hole in its rain is left out, and named" {
   rain = "2024-01-01,0 2024-06-03, 2025-01-01,0 2025-12-31,0"
   made = forecast(log_of("2026-05-31,120", bookings: stay, rain: rain), house(), request)

@@ -74,6 +74,9 @@ class House:
             self.deliveries.append((day, 25_000 if rng.random() < 0.03 else rng.randint(1, 900)))
         return self
 
+    def rain_on(self, day, back):
+        return self.rain[day] if day < self.today else self.rain_on(day - back, back)
+
     def arranged(self, day):
         return [liters for when, liters in self.deliveries if when == day]
 
@@ -129,12 +132,10 @@ def check(house):
     rows, evenings = [], {day: [] for day in house.dates}
     for year in range(min(house.rain).year, house.today.year):
         back = house.today - house.today.replace(year=year)
-        if house.dates[-1] - back not in house.rain:
-            continue
         start = level = 100 * house.readings[-1][1]
         rain = delivered = used = lost = overflow = 0
         for day in house.dates:
-            fallen = 100 * house.rain[day if day < house.today else day - back]
+            fallen = 100 * house.rain_on(day, back)
             brought = orders.get(day, 0) + arranged[day]
             rain += fallen
             delivered += brought

@@ -50,6 +50,8 @@
 - Rain that's recorded since the last reading is used in every replay. Past rain is borrowed from
   the first day that has no record, and a replay is named for the year in which that rain starts.
 - Each past year since the first known rain is replayed, or named because a day's rain is unknown.
+  A replay that catches up with the present starts its rain again. A plan is refused if it needs
+  more days of past rain than are known.
 - If two rows of rain.csv are more than 365 days apart, the days between them are unknown, not dry.
 - Readings and rain are refused if they're dated after today or a date is repeated. So is a reading
   that's above the overflow by more than the dipstick's error.

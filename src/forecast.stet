@@ -56,6 +56,10 @@ pub fn forecast(log: Logbook, house: Setup, request: Request) -> Forecast {
 
   reading = log.last_reading()
   dates = reading.date.through(last_day(log, request))
+  if dates.count(date => log.rain_on(date) is none) > log.days_of_known_rain() {
+    fail no_year_for(dates)
+  }
+
   dry = without_rain(dates, log, request)
 
   var years = List<Int>(), flows = List<List<Flows>>(), gaps = List<Gap>()
@@ -72,10 +76,7 @@ pub fn forecast(log: Logbook, house: Setup, request: Request) -> Forecast {
     flows.push(List.filled_by(dates.size, i => Flows { ..dry[i], rain: rains[i] }))
   }
 
-  if years.is_empty() {
-    span = "{reading.date} to {dates[dates.size - 1]}"
-    fail Problem { message: "rain.csv has no past year to replay for all of {span}" }
-  }
+  if years.is_empty() { fail no_year_for(dates) }
 
   outlook = Outlook {
     tank: Tank { capacity: house.shape.capacity(), level: house.shape.liters_at(reading.depth_cm) },
@@ -126,6 +127,11 @@ spec fn offers_free_loads(made: Forecast, log: Logbook, tanker: Tanker, today: D
           0
         }
     }
+}
+
+fn no_year_for(dates: [Date]) -> Problem {
+  span = "{dates[0]} to {dates[dates.size - 1]}"
+  Problem { message: "rain.csv has no past year to replay for all of {span}" }
 }
 
 fn last_day(log: Logbook, request: Request) -> Date {
@@ -181,9 +187,15 @@ fn rain_as_in(year: Int, dates: [Date], log: Logbook) -> List<Liters> {
   for date in dates {
     if log.rain_on(date) is some(own) {
       rains.push(own)
-    } else {
-      past = Date.from_day_number(start.day_number() + time.days_between(first, date))
+      continue
+    }
+
+    past = Date.from_day_number(start.day_number() + time.days_between(first, date))
+    if past < first {
       rains.push(log.rain_on(past) else fail Gap { year, date: past })
+    } else {
+      // A long plan catches up with its own first days, and then their rain comes round again.
+      rains.push(rains[time.days_between(dates[0], past)])
     }
   }
 

@@ -53,6 +53,20 @@ test "however far a plan runs, each whole past year is replayed with its own rai
   expect rains(made).map(year => year.first_items(365).sum()) == [300, 400, 500]
 }
 
+test "a replay that catches up with the present starts its rain again" {
+  log = log_of("2026-05-31,120", rain: "2024-01-01,0 2024-06-01,4 2025-06-01,5 2026-05-31,6")
+  made = forecast(log, house(), Request { ..request, until: date("2028-06-01") })
+  expect rains(made).map(year => year.filter(rain => rain > 0))
+    == [[600, 400, 500, 600, 400], [600, 500, 600, 500, 600, 500]]
+}
+
+test "a plan can't borrow more days of rain than are known" {
+  log = log_of("2026-06-01,120", rain: "2025-06-01,0 2026-05-31,0")
+  expect forecast(log, house(), Request { ..request, until: date("2027-05-31") }).years == [2025]
+  until = date(each("2027-06-01", "2099-12-31"))
+  expect forecast(log, house(), Request { ..request, until }) fails Problem { .. }
+}
+
 test "a year with a hole in its rain is left out, and named" {
   rain = "2024-01-01,0 2024-06-03, 2025-01-01,0 2025-12-31,0"
   made = forecast(log_of("2026-05-31,120", bookings: stay, rain: rain), house(), request)

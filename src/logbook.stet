@@ -113,6 +113,8 @@ pub fn Logbook.deliveries_on(self, date: Date) -> List<Liters> { @deliveries.get
 // Returns none if that day's rain isn't known.
 pub fn Logbook.rain_on(self, date: Date) -> Liters? { @rain.get(date) }
 
+pub fn Logbook.days_of_known_rain(self) -> Int { @rain.size }
+
 // The years that have any known rain, in order.
 pub fn Logbook.rain_years(self) -> List<time.Year> {
   Set.of(@rain.map((date, _) => date.year)).keys()

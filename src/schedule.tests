@@ -29,6 +29,15 @@ test "the tank is stocked up early if a late load would block the next" {
   expect plan(outlook).low_days(20).is_empty()
 }
 
+test "stocking up early for one storm doesn't bring the later loads forward" {
+  var max_loads = List.filled(16, u8(0)), wet = List.filled(16, Liters(0))
+  for day in [1, 4, 9, 14, 15] { max_loads[day] = 1 }
+  for (day, liters) in [(2, 30), (5, 10)] { wet[day] = liters }
+  var outlook = small(60, max_loads, [List.filled(16, Liters(0)), wet])
+  for edit year in outlook.years { year[14].demand = 0 }
+  expect plan(outlook).loads == [0, 1, 0, 0, 0, 0, 0, 0, 0, 1, 0, 0, 0, 0, 0, 1]
+}
+
 // A generated case found this.
 test "the room that a canceled load leaves is offered to another" {
   demands = [

@@ -143,11 +143,7 @@ fn model(level: Int, load: Int, days: [Drawn], loads: [u8]) -> List<Int>? {
   short
 }
 
-test "loads fit, low days are named, and no further load would cure one" (
-  level: Small,
-  load: Small,
-  days: List<Drawn>,
-) {
+fn drawn_plan(level: Small, load: Small, days: [Drawn]) -> Plan {
   years = [0, 1].map(year => {
     days.map(day => {
       Flows { rain: day.rains[year], delivered: day.arranged, demand: day.demand, loss: day.loss }
@@ -155,8 +151,15 @@ test "loads fit, low days are named, and no further load would cure one" (
   })
 
   max_loads = days.map(day => u8(day.max_loads))
-  chosen =
-    plan(Outlook { tank: Tank { capacity: 100, level }, reserve: 20, load, max_loads, years })
+  plan(Outlook { tank: Tank { capacity: 100, level }, reserve: 20, load, max_loads, years })
+}
+
+test "loads fit, low days are named, and no further load would cure one" (
+  level: Small,
+  load: Small,
+  days: List<Drawn>,
+) {
+  chosen = drawn_plan(level, load, days)
   short = model(level, load, days, chosen.loads) else panic("a load doesn't fit")
   low = chosen.low_days(20)
   expect low == List.filled_by(days.size, i => i).filter(i => short[i] > 0)
@@ -166,5 +169,29 @@ test "loads fit, low days are named, and no further load would cure one" (
     var more = copy chosen.loads
     more[i] += 1
     if model(level, load, days, more) is some(after) { expect low.all(at => after[at] > 0) }
+  }
+}
+
+test "no load could be put off or canceled without leaving some day shorter" (
+  level: Small,
+  load: Small,
+  days: List<Drawn>,
+) {
+  loads = drawn_plan(level, load, days).loads
+  short = model(level, load, days, loads) else panic("a load doesn't fit")
+  for day, count in loads {
+    if count == 0 { continue }
+    for later in day + 1..=days.size {  // A load that's put off past the end is canceled.
+      var other = copy loads
+      other[day] -= 1
+      if later < days.size {
+        if other[later] == days[later].max_loads { continue }
+        other[later] += 1
+      }
+
+      if model(level, load, days, other) is some(after) {
+        expect any i, liters in after { liters > short[i] }
+      }
+    }
   }
 }

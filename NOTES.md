@@ -43,7 +43,7 @@
   a doubtful reading. Only measured periods outside a gain can show that a leak has stopped.
 - A leak is planned for at its last week's rate, or that of its last days if it has plainly changed.
   A period that's set aside can raise that rate, but not lower it.
-- Loads are ordered as late as they can be, unless ordering earlier leaves the tank less short.
+- No load is ordered that could come later, or not at all, without leaving some day shorter.
 - An arranged delivery takes one of its day's loads. If it may not fit, even because of a proposed
   one before it, the report warns of that. An order's "least room" is for all of that day's
   deliveries, arranged ones included.

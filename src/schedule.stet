@@ -25,22 +25,22 @@ pub fn plan(outlook: Outlook) -> Plan {
   }
 
   late = topped_up(outlook, without_loads(outlook))
-  if late.shortfall(outlook.reserve) == 0 { return late }
+  if late.shortfall(outlook.reserve) == 0 { return settled(outlook, late) }
   early = topped_up(outlook, stocked_up(outlook))
   is_early_better = early.shortfall(outlook.reserve) < late.shortfall(outlook.reserve)
-  fully_topped_up(outlook, if is_early_better { early } else { late })
+  settled(outlook, if is_early_better { early } else { late })
 }
 
-// One pass skips a load that would all be lost from an empty tank, though the loads that it adds
-// afterward may make that one useful.
-fn fully_topped_up(outlook: Outlook, take start: Plan) -> Plan {
+// Tops up and puts off until nothing changes, since a load that's added or moved can make another
+// one useful, or needless.
+fn settled(outlook: Outlook, take start: Plan) -> Plan {
   proved require is_sound(start, outlook)
   claim is_sound(result, outlook)
 
   var best = start
   loop {
     before = copy best.loads
-    best = topped_up(outlook, best)
+    best = put_off(outlook, topped_up(outlook, best))
     if best.loads == before { return best }
   }
 }
@@ -71,6 +71,36 @@ fn topped_up(outlook: Outlook, take start: Plan) -> Plan {
   }
 
   best
+}
+
+// Makes each load as late as it can be without leaving any day shorter.
+fn put_off(outlook: Outlook, take start: Plan) -> Plan {
+  proved require is_sound(start, outlook)
+  claim is_sound(result, outlook)
+
+  var best = start
+  for day in reverse 0..outlook.max_loads.size {
+    while best.loads[day] > 0 { best = best.with_later_load(outlook, day) else break }
+  }
+
+  best
+}
+
+// Moves one of that day's loads later, or cancels it if no day needs it. Returns none if it has to
+// stay.
+fn Plan.with_later_load(self, outlook: Outlook, day: Int) -> Plan? {
+  proved require is_sound(self, outlook)
+  claim if result is some(changed) { is_sound(changed, outlook) }
+
+  fewer = @changed(outlook, day, @loads[day] - 1) else panic("less water still fits")
+  days = List.filled_by(@loads.size, i => i)
+  needed_on = days.first_where(i => @improves_on(fewer, i, outlook.reserve)) else return fewer
+  for later in reverse day + 1..needed_on + 1 {
+    if fewer.loads[later] == outlook.max_loads[later] { continue }
+    if fewer.changed(outlook, later, fewer.loads[later] + 1) is some(moved) { return moved }
+  }
+
+  none
 }
 
 // Orders every load that fits, and then cancels those that aren't needed. This gets a dry year's

@@ -130,7 +130,11 @@ fn order_on(coming: Forecast, plan: Plan, day: Int) -> Order? {
     }
   }
 
-  claim if result is some(order) { fits_every_year(coming, plan, day, order.room) }
+  // The room shown is the most that fits.
+  claim if result is some(order) {
+    fits_every_year(coming, plan, day, order.room)
+      and not fits_every_year(coming, plan, day, order.room + 1)
+  }
 
   loads = plan.loads[day]
   if loads == 0 { return none }

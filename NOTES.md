@@ -8,7 +8,15 @@
   must fit in every year, so the load isn't proposed, and the dry year's low days are named.
 - **Should the plan assume that a leak goes on?** The spec doesn't say. Running dry is the worse
   mistake, so the latest leak is added to the daily loss until later readings show that it has
-  stopped, or the owner says that it's mended.
+  stopped, or the owner says that it's mended. Its rate is its last week's, so one bad reading at
+  the end of the log can make up a leak, or misstate one, until the next readings come.
+- **Should a load leave a margin?** It fits to the liter, going by the last reading and the
+  estimate. If guests use less, or the dipstick read low, a load with little room may not all go in.
+- **May a proposed load crowd out a later one that's already arranged?** Today it may, if it's
+  needed, and the report warns that the arranged one may not fit. Otherwise those days would be low.
+- **When no schedule keeps the reserve, which is best?** The search looks for the least shortfall,
+  added up over days and years, and doesn't always find it. A liter that guests lack counts the same
+  as a liter below the reserve for a day. It could put the guests first instead.
 - **Does the tanker sell part loads?** We assume that it doesn't.
 
 ## Rules that must always hold

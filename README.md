@@ -44,7 +44,7 @@ columns are ignored. A file that's separated by semicolons has decimal commas.
 | File | Columns | |
 |-|-|-|
 | readings.csv | date, depth_cm | The water's depth in the morning, before that day's rain, delivery and use. |
-| bookings.csv | arrive, depart, guests | Past and coming stays. Add a row for anyone who lives there. |
+| bookings.csv | arrive, depart, guests | Past and coming stays. Add a row for anyone who lives there, departing when the plan should end. |
 | deliveries.csv | date, liters | A row for each load that went in, or is already arranged. It may have just its header. |
 | rain.csv | date, mm | Days between rows are dry, so end with a 0 for the latest dry day. A blank mm means unknown. |
 
@@ -81,12 +81,13 @@ plan, but don't show that a run will make one: indexes and overflow are partly c
   (src/report.stet).
 
 ## What's only tested
-- That a plan orders water when it's needed, and not otherwise. The search isn't exhaustive, so in
-  rare tight cases it names low days that some other schedule would avoid.
+- That a plan orders water when it's needed, and no sooner. The search isn't exhaustive, so where
+  room is tight it can name low days that some other schedule would avoid.
 - The estimate, which src/regression.py makes with `statistics.linear_regression` and `median`. It
   runs in a sandbox, and its answer is checked for range on every run. That one leak or misreading
-  isn't blamed on the guests is tested on generated logs of nine and twelve periods. It can fail on
-  short logs, and often does below five periods, where the report cautions you.
+  isn't blamed on the guests is tested on generated logs, read daily or weekly. It can fail if few
+  periods are busy or few are quiet, where the report cautions you, or if the leak is little more
+  than the guests' use ordinarily varies by.
 - Finding leaks, the tank's geometry, reading the files, looking up a date's rain and deliveries,
   choosing and naming the past years, and matching dates to their rain.
 - Passing today's date and the rates to the forecast, printing each figure in its row, and the exit

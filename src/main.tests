@@ -224,3 +224,150 @@ test "a missing folder" with scenarios {
     expect run_command("x") == CommandResult { exit_code: 2, stderr }
   })
 }
+
+// A tank of 20,000 L on 5 October 2026, whose log shows 100 L a guest and a loss of 40. Each of
+// `stays` is a row of bookings.csv, and each of `storms` a row of rain.csv.
+data October {
+  reserve: Int,
+  depth_cm: Int,
+  weekdays: Text = `"tue"`,
+  load: Int = 10_000,
+  stays: List<Text>,
+  storms: List<Text> = [],
+  arranged: Text = "",
+}
+
+fn with_october(house: October, check: fn(CommandResult)) {
+  setup = """
+    \{"shape": \{"box": \{"length_cm": 400, "width_cm": 250, "depth_cm": 200}},
+     "roof_m2": 125, "runoff_percent": 80, "reserve_liters": {house.reserve},
+     "tanker": \{"load_liters": {house.load}, "weekdays": [{house.weekdays}]}}
+    """
+  depths = """
+    date,depth_cm
+    2026-10-02,{house.depth_cm + 13}.2
+    2026-10-03,{house.depth_cm + 12}.8
+    2026-10-04,{house.depth_cm + 8}.4
+    2026-10-05,{house.depth_cm}
+    """
+  past_stays = "arrive,depart,guests\n2026-10-03,2026-10-05,4\n2026-10-04,2026-10-05,4\n"
+  dry_years = "date,mm\n2024-01-01,0\n2024-12-31,0\n2025-12-31,0\n2026-10-04,0\n"
+  with_house(() => {
+    write_file("house/cistern.json", setup)
+    write_file("house/readings.csv", depths)
+    write_file("house/bookings.csv", past_stays + house.stays.join("\n"))
+    write_file("house/deliveries.csv", "date,liters\n{house.arranged}")
+    write_file("house/rain.csv", dry_years + house.storms.join("\n"))
+    check(run_command("house --today 2026-10-05"))
+  })
+}
+
+// The report's table of orders, with just these rows.
+fn orders(rows: [Str]) -> Text {
+  "Deliveries to order\n  date            loads  liters  least room\n  {rows.join("\n  ")}\n\n"
+}
+
+test "a load isn't spent on the reserve if guests would then go without" with scenarios {
+  below_4000 = """
+    Days below the reserve
+      date            lowest  guests lack  with the rain of
+      Sun 2026-10-11   3,720            0  2025
+      Sat 2026-10-17   3,680            0  2024
+      Sun 2026-10-18   2,440            0  2024
+      Mon 2026-10-19   1,200            0  every year
+      Sun 2026-10-25   3,760            0  2024
+      No tanker day was found that's in time for these and has room in every year.
+
+    """
+  (reserve, exit_code, ending) =
+    each((0, 0, "None, in any replayed year.\n"), (4000, 1, below_4000))
+  house = October {
+    reserve,
+    depth_cm: 110,
+    stays: ["2026-10-05,2026-10-14,10", "2026-10-14,2026-10-26,12"],
+    storms: ["2024-10-07,70", "2025-10-12,90"],
+  }
+
+  with_october(house, ended => {
+    expect ended.stdout.contains(orders(["Tue 2026-10-20      1  10,000      16,800"]))
+    expect ended.stdout.ends_with(ending) and ended.exit_code == exit_code
+  })
+}
+
+test "guests come first, even if the tank then spends longer below the reserve" with scenarios {
+  house = October {
+    reserve: 3000,
+    depth_cm: 110,
+    weekdays: `"fri"`,
+    stays: ["2026-10-05,2026-10-31,8", "2026-10-31,2026-11-12,10"],
+    storms: ["2024-10-10,50", "2025-11-04,100"],
+  }
+
+  rows = ["Fri 2026-10-16      1  10,000      13,240", "Fri 2026-10-30      1  10,000      15,000"]
+  with_october(house, ended => {
+    expect ended.stdout.contains(orders(rows)) and ended.exit_code == 1
+    expect ended.stdout.contains("Thu 2026-10-29       0            0  2025\n")
+  })
+}
+
+test "of the days that serve the guests, a load gets the best for the reserve" with scenarios {
+  house = October {
+    reserve: 5000,
+    depth_cm: 100,
+    stays: ["2026-10-05,2026-10-27,6", "2026-10-27,2026-11-07,12"],
+    storms: ["2024-10-19,60", "2025-10-08,60"],
+  }
+
+  rows = ["Tue 2026-10-20      1  10,000      13,600", "Tue 2026-11-03      1  10,000      16,760"]
+  with_october(house, ended => {
+    expect ended.stdout.contains(orders(rows)) and ended.exit_code == 1
+  })
+}
+
+test "a lack that can't be avoided isn't made worse by the reserve" with scenarios {
+  house = October {
+    reserve: 4000,
+    depth_cm: 60,
+    stays: ["2026-10-05,2026-10-21,4", "2026-10-21,2026-11-05,12"],
+    storms: ["2024-10-07,70", "2025-10-23,110"],
+  }
+
+  rows = ["Tue 2026-10-13      1  10,000      10,520", "Tue 2026-11-03      1  10,000      16,160"]
+  with_october(house, ended => {
+    expect ended.stdout.contains(orders(rows)) and ended.exit_code == 1
+    expect ended.stdout.contains("Mon 2026-11-02       0          160  every year\n")
+  })
+}
+
+test "a load isn't held back just because a dry tank loses nothing" with scenarios {
+  house = October {
+    reserve: 5000,
+    depth_cm: 20,
+    weekdays: `"tue", "fri"`,
+    stays: ["2026-10-05,2026-10-16,4", "2026-10-16,2026-10-24,12"],
+    storms: ["2024-10-07,100"],
+  }
+
+  rows = ["Tue 2026-10-06      1  10,000      18,440", "Fri 2026-10-23      1  10,000      12,640"]
+  with_october(house, ended => {
+    expect ended.stdout.contains(orders(rows)) and ended.exit_code == 1
+    expect ended.stdout.contains("Thu 2026-10-22       0        1,200  2025\n")
+  })
+}
+
+test "a needed load may crowd out a later arranged one, with a warning" with scenarios {
+  house = October {
+    reserve: 4000,
+    depth_cm: 70,
+    weekdays: `"tue", "fri"`,
+    load: 6000,
+    stays: ["2026-10-05,2026-10-15,8"],
+    arranged: "2026-10-10,15000",
+  }
+
+  with_october(house, ended => {
+    expect ended.stdout.contains(orders(["Tue 2026-10-06      1   6,000      13,840"]))
+    expect ended.stdout.contains("15,000 L. MAY NOT FIT: one year has room for 11,200 L.\n")
+    expect ended.exit_code == 0
+  })
+}

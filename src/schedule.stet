@@ -31,6 +31,11 @@ pub fn plan(outlook: Outlook) -> Plan {
   settled(outlook, if is_early_better { early } else { late })
 }
 
+// The reserve is there to protect the guests, so asking for one never costs them water.
+pub proof fn reserve_costs_guests_nothing(outlook: Outlook) {
+  claim unmet_in_all(plan(outlook)) <= unmet_in_all(plan(Outlook { ..outlook, reserve: 0 }))
+}
+
 // Tops up and puts off until nothing changes, since a load that's added or moved can make another
 // one useful, or needless.
 fn settled(outlook: Outlook, take start: Plan) -> Plan {
@@ -185,6 +190,11 @@ pub spec fn has_room(plan: Plan, capacity: Int) -> Bool {
       if plan.loads[i] > 0 { day.start + day.rain + day.delivered <= capacity }
     }
   }
+}
+
+// The liters that guests go without, over every day of every year.
+pub spec fn unmet_in_all(plan: Plan) -> Int {
+  plan.replays.sum(replay => replay.days.sum(day => day.unmet))
 }
 
 fn plus_loads(flows: Flows, count: u8, load: Liters) -> Flows {

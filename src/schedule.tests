@@ -1,3 +1,5 @@
+import random
+
 // A tank of 100 liters, with a reserve of 20, loads of 50 and a demand of 10 a day.
 fn small(level: Liters, take max_loads: List<u8>, rains: [List<Liters>]) -> Outlook {
   years = rains.map(year => year.map(rain => Flows { rain, delivered: 0, demand: 10, loss: 0 }))
@@ -126,8 +128,9 @@ type Small = Int where 0 <= it <= 40
 type Loads = u8 where it <= 4
 data Drawn { max_loads: Loads, arranged: Small, demand: Small, loss: Small, rains: [Small; 2] }
 
-// Returns each day's shortfall over both years, or none if a load doesn't fit.
-fn model(level: Int, load: Int, days: [Drawn], loads: [u8]) -> List<Int>? {
+// Returns each day's shortfall over both years, or none if a load doesn't fit. With a reserve of 0,
+// that's what the guests lack.
+fn model(level: Int, load: Int, days: [Drawn], loads: [u8], reserve: Int = 20) -> List<Int>? {
   var short = List.filled(days.size, 0)
   for year in 0..2 {
     var liters = level
@@ -135,7 +138,7 @@ fn model(level: Int, load: Int, days: [Drawn], loads: [u8]) -> List<Int>? {
       liters += day.rains[year] + day.arranged + loads[i] * load
       if liters > 100 and loads[i] > 0 { return none }
       liters = max(min(liters, 100) - day.loss, 0) - day.demand
-      short[i] += max(20 - liters, 0)
+      short[i] += max(reserve - liters, 0)
       liters = max(liters, 0)
     }
   }
@@ -143,7 +146,7 @@ fn model(level: Int, load: Int, days: [Drawn], loads: [u8]) -> List<Int>? {
   short
 }
 
-fn drawn_plan(level: Small, load: Small, days: [Drawn]) -> Plan {
+fn drawn_plan(level: Small, load: Small, days: [Drawn], reserve: Small = 20) -> Plan {
   years = [0, 1].map(year => {
     days.map(day => {
       Flows { rain: day.rains[year], delivered: day.arranged, demand: day.demand, loss: day.loss }
@@ -151,7 +154,7 @@ fn drawn_plan(level: Small, load: Small, days: [Drawn]) -> Plan {
   })
 
   max_loads = days.map(day => u8(day.max_loads))
-  plan(Outlook { tank: Tank { capacity: 100, level }, reserve: 20, load, max_loads, years })
+  plan(Outlook { tank: Tank { capacity: 100, level }, reserve, load, max_loads, years })
 }
 
 test "loads fit, low days are named, and no further load would cure one" (
@@ -193,5 +196,40 @@ test "no load could be put off or canceled without leaving some day shorter" (
         expect any i, liters in after { liters > short[i] }
       }
     }
+  }
+}
+
+// Six weeks with a weekly tanker and a few storms. Here, far more often than in days that are drawn
+// one by one, a load that helps the reserve can take the room of one that the guests need.
+fn stormy_weeks(edit rng: random.Rng) -> List<Drawn> {
+  var days = List<Drawn>()
+  for _ in 0..6 {
+    demand = 2 + rng.below(5)
+    for weekday in 0..7 {
+      var rains: [Small; 2] = [0, 0]
+      for edit rain in rains {
+        if rng.below(20) == 0 { rain = 25 + rng.below(16) }
+      }
+
+      max_loads: Loads = if weekday == 1 { 1 } else { 0 }
+      days.push(Drawn { max_loads, arranged: 0, demand, loss: rng.below(2), rains })
+    }
+  }
+
+  days
+}
+
+test "guests lack no more than they would with no reserve" (seed: u64) {
+  var rng = random.new(seed)
+  for _ in 0..50 {
+    level = rng.below(41)
+    reserve = 1 + rng.below(40)
+    days = stormy_weeks(edit rng)
+    lacks = [reserve, 0].map(asked => {
+      loads = drawn_plan(level, 40, days, asked).loads
+      (model(level, 40, days, loads, reserve: 0) else panic("a load doesn't fit")).sum()
+    })
+
+    expect lacks[0] <= lacks[1]
   }
 }

@@ -14,9 +14,6 @@
   estimate. If guests use less, or the dipstick read low, a load with little room may not all go in.
 - **May a proposed load crowd out a later one that's already arranged?** Today it may, if it's
   needed, and the report warns that the arranged one may not fit. Otherwise those days would be low.
-- **When no schedule keeps the reserve, which is best?** The search looks for the least shortfall,
-  added up over days and years, and doesn't always find it. A liter that guests lack counts the same
-  as a liter below the reserve for a day. It could put the guests first instead.
 - **Does the tanker sell part loads?** We assume that it doesn't.
 
 ## Rules that must always hold
@@ -28,6 +25,9 @@
 4. A delivery is only proposed for a day when the tanker can come.
 5. Every day that falls below the reserve, in any replayed year, is named.
 6. One leak or one misread dipstick isn't blamed on the guests, and the leak is pointed out.
+7. Guests never lack more water, added up over days and replayed years, than in the plan for the
+   same files and options with a reserve of 0.
+8. No load is ordered that could come later, or not at all, without leaving some day shorter.
 
 ## Other rules
 - Each day, rain comes first, then the tanker, then the loss, and then the guests' use. A day is low
@@ -51,7 +51,9 @@
   a doubtful reading. Only measured periods outside a gain can show that a leak has stopped.
 - A leak is planned for at its last week's rate, or that of its last days if it has plainly changed.
   A period that's set aside can raise that rate, but not lower it.
-- No load is ordered that could come later, or not at all, without leaving some day shorter.
+- Within rule 7, the search looks for the least shortfall, added up over days and years, and doesn't
+  always find it. A liter that guests lack counts the same there as a liter below the reserve for a
+  day, so it doesn't chase the very least lack.
 - An arranged delivery takes one of its day's loads. If it may not fit, even because of a proposed
   one before it, the report warns of that. An order's "least room" is for all of that day's
   deliveries, arranged ones included.

@@ -12,7 +12,8 @@ pub data Outlook {
 // How many loads to order for each day, and how each year goes with them.
 pub data Plan { loads: List<u8>, replays: List<Replay> }
 
-// Orders loads as late as it can, unless ordering ahead would leave the tank less short.
+// Looks for the least shortfall, among plans in which guests lack no more than they would with no
+// reserve.
 pub fn plan(outlook: Outlook) -> Plan {
   claim is_sound(result, outlook)
 
@@ -24,6 +25,40 @@ pub fn plan(outlook: Outlook) -> Plan {
     }
   }
 
+  // These two give `reserve_costs_guests_nothing`.
+  claim unmet_in_all(result) <= unmet_in_all(least_short(Outlook { ..outlook, reserve: 0 }))
+  claim if outlook.reserve == 0 { unmet_in_all(result) == unmet_in_all(least_short(outlook)) }
+
+  reserved = least_short(outlook)
+  if outlook.reserve == 0 or reserved.lack() == 0 { return reserved }
+  unreserved = least_short(Outlook { ..outlook, reserve: 0 })
+  allowed = unreserved.lack()
+  if reserved.lack() <= allowed { return reserved }
+
+  // Either can be the nearer to the best plan, but only the first is sure to serve the guests.
+  first = rearranged(outlook, unreserved, allowed)
+  second = rearranged(outlook, reserved, allowed)
+  if second.rank(outlook.reserve, allowed) < first.rank(outlook.reserve, allowed) {
+    second
+  } else {
+    first
+  }
+}
+
+// The reserve is there to protect the guests, so asking for one never costs them water.
+pub proof fn reserve_costs_guests_nothing(outlook: Outlook) {
+  claim if plan(outlook) returns reserved {
+    if plan(Outlook { ..outlook, reserve: 0 }) returns unreserved {
+      unmet_in_all(reserved) <= unmet_in_all(unreserved)
+    }
+  }
+}
+
+// Orders loads as late as it can, unless ordering ahead would leave the tank less short. A liter
+// that guests lack counts no more here than a liter below the reserve.
+fn least_short(outlook: Outlook) -> Plan {
+  claim is_sound(result, outlook)
+
   late = topped_up(outlook, without_loads(outlook))
   if late.shortfall(outlook.reserve) == 0 { return settled(outlook, late) }
   early = topped_up(outlook, stocked_up(outlook))
@@ -31,9 +66,54 @@ pub fn plan(outlook: Outlook) -> Plan {
   settled(outlook, if is_early_better { early } else { late })
 }
 
-// The reserve is there to protect the guests, so asking for one never costs them water.
-pub proof fn reserve_costs_guests_nothing(outlook: Outlook) {
-  claim unmet_in_all(plan(outlook)) <= unmet_in_all(plan(Outlook { ..outlook, reserve: 0 }))
+// Moves loads earlier or later, one at a time, for as long as that gives the plan a better rank.
+fn rearranged(outlook: Outlook, take start: Plan, allowed: Int) -> Plan {
+  proved require is_sound(start, outlook)
+  claim is_sound(result, outlook) and unmet_in_all(result) <= max(unmet_in_all(old start), allowed)
+
+  var best = start
+  loop {
+    var trial = copy best
+    for day in reverse 0..outlook.max_loads.size {
+      while trial.loads[day] > 0 {
+        trial = trial.with_moved_load(outlook, day, allowed) else break
+      }
+    }
+
+    trial = settled(outlook, trial)
+    if trial.rank(outlook.reserve, allowed) >= best.rank(outlook.reserve, allowed) { return best }
+    best = trial
+  }
+}
+
+// Moves one of that day's loads to the nearby day that ranks best. Returns none if it's best where
+// it is.
+fn Plan.with_moved_load(self, outlook: Outlook, day: Int, allowed: Int) -> Plan? {
+  proved require is_sound(self, outlook)
+  claim if result is some(changed) { is_sound(changed, outlook) }
+
+  fewer = @changed(outlook, day, @loads[day] - 1) else panic("less water still fits")
+  var best: Plan? = none, best_rank = @rank(outlook.reserve, allowed)
+  (first, last) = reach(@loads, day)
+  for other in first..=last {
+    if other == day or fewer.loads[other] == outlook.max_loads[other] { continue }
+    moved = fewer.changed(outlook, other, fewer.loads[other] + 1) else continue
+    rank = moved.rank(outlook.reserve, allowed)
+    if rank < best_rank {
+      best_rank = rank
+      best = moved
+    }
+  }
+
+  best
+}
+
+// The first and last days to which a load may move: those of the second order before it and the
+// second after. A longer move seldom helps, and trying them all would make a long plan slow.
+fn reach(loads: [u8], day: Int) -> (Int, Int) {
+  orders = List.filled_by(loads.size, i => i).filter(i => loads[i] > 0)
+  at = orders.count(order => order < day)
+  (orders.get(at - 2) else 0, orders.get(at + 2) else loads.size - 1)
 }
 
 // Tops up and puts off until nothing changes, since a load that's added or moved can make another
@@ -232,6 +312,18 @@ fn shortfall(day: Day, reserve: Liters) -> Int { max(reserve - day.end, 0) + day
 
 fn Plan.shortfall(self, reserve: Liters) -> Int {
   @replays.sum(replay => replay.days.sum(day => shortfall(day, reserve)))
+}
+
+// What the guests go without, over all days and years.
+fn Plan.lack(self) -> Int {
+  claim result == unmet_in_all(self)
+
+  @replays.sum(replay => replay.days.sum(day => day.unmet))
+}
+
+// Lower is better. What guests lack beyond `allowed` counts before any shortfall.
+fn Plan.rank(self, reserve: Liters, allowed: Int) -> (Int, Int) {
+  (max(@lack(), allowed), @shortfall(reserve))
 }
 
 fn Plan.improves_on(self, other: Plan, day: Int, reserve: Liters) -> Bool {

@@ -175,13 +175,8 @@ test "loads fit, low days are named, and no further load would cure one" (
   }
 }
 
-test "no load could be put off or canceled without leaving some day shorter" (
-  level: Small,
-  load: Small,
-  days: List<Drawn>,
-) {
-  loads = drawn_plan(level, load, days).loads
-  short = model(level, load, days, loads) else panic("a load doesn't fit")
+fn expect_no_load_could_wait(level: Int, load: Int, days: [Drawn], loads: [u8], reserve: Int) {
+  short = model(level, load, days, loads, reserve) else panic("a load doesn't fit")
   for day, count in loads {
     if count == 0 { continue }
     for later in day + 1..=days.size {  // A load that's put off past the end is canceled.
@@ -192,11 +187,19 @@ test "no load could be put off or canceled without leaving some day shorter" (
         other[later] += 1
       }
 
-      if model(level, load, days, other) is some(after) {
+      if model(level, load, days, other, reserve) is some(after) {
         expect any i, liters in after { liters > short[i] }
       }
     }
   }
+}
+
+test "no load could be put off or canceled without leaving some day shorter" (
+  level: Small,
+  load: Small,
+  days: List<Drawn>,
+) {
+  expect_no_load_could_wait(level, load, days, drawn_plan(level, load, days).loads, 20)
 }
 
 // Six weeks with a weekly tanker and a few storms. Here, far more often than in days that are drawn
@@ -219,7 +222,9 @@ fn stormy_weeks(edit rng: random.Rng) -> List<Drawn> {
   days
 }
 
-test "guests lack no more than they would with no reserve" (seed: u64) {
+test "guests lack no more than they would with no reserve, and still no load could wait" (
+  seed: u64,
+) {
   var rng = random.new(seed)
   for _ in 0..50 {
     level = rng.below(41)
@@ -227,6 +232,7 @@ test "guests lack no more than they would with no reserve" (seed: u64) {
     days = stormy_weeks(edit rng)
     lacks = [reserve, 0].map(asked => {
       loads = drawn_plan(level, 40, days, asked).loads
+      expect_no_load_could_wait(level, 40, days, loads, asked)
       (model(level, 40, days, loads, reserve: 0) else panic("a load doesn't fit")).sum()
     })
 

@@ -227,6 +227,11 @@ fn Plan.changed(self, outlook: Outlook, day: Int, count: u8) -> Plan? {
   claim if result is some(changed) { is_sound(changed, outlook) }
 
   if count > outlook.max_loads[day] { return none }
+
+  // Most loads that don't fit fail on their own day, and it takes no replay to see that.
+  added = (Int(count) - @loads[day]) * outlook.load
+  if added > 0 and added > @room_left(day, outlook.tank.capacity) { return none }
+
   var loads = copy @loads
   loads[day] = count
   trial = with_loads(outlook, loads)
@@ -305,6 +310,12 @@ fn Plan.fits(self, capacity: Liters) -> Bool {
   }
 
   true
+}
+
+// How much more the tank could take on that day, in the year when it's fullest.
+fn Plan.room_left(self, day: Int, capacity: Liters) -> Int {
+  fullest = @replays.map(replay => replay.days[day]).map(it => it.start + it.rain + it.delivered)
+  capacity - (fullest.max() else 0)
 }
 
 // How much more water would have met the day's demand and left the reserve.

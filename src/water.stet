@@ -90,6 +90,7 @@ pub fn replay(tank: Tank, flows: [Flows]) -> Replay {
   claim every i in 0..flows.size { follows(result.days[i], tank.capacity, flows[i]) }
 
   var days = List<Day>(), totals = Totals { start: tank.level, remaining: tank.level }
+  days.reserve(flows.size)
   for today in flows {
     day = pass_day(Tank { ..tank, level: totals.remaining }, today)
     totals.rain += day.rain

@@ -146,7 +146,7 @@ fn model(level: Int, load: Int, days: [Drawn], loads: [u8], reserve: Int = 20) -
   short
 }
 
-fn drawn_plan(level: Small, load: Small, days: [Drawn], reserve: Small = 20) -> Plan {
+fn drawn_outlook(level: Small, load: Small, days: [Drawn], reserve: Small = 20) -> Outlook {
   years = [0, 1].map(year => {
     days.map(day => {
       Flows { rain: day.rains[year], delivered: day.arranged, demand: day.demand, loss: day.loss }
@@ -154,7 +154,7 @@ fn drawn_plan(level: Small, load: Small, days: [Drawn], reserve: Small = 20) -> 
   })
 
   max_loads = days.map(day => u8(day.max_loads))
-  plan(Outlook { tank: Tank { capacity: 100, level }, reserve, load, max_loads, years })
+  Outlook { tank: Tank { capacity: 100, level }, reserve, load, max_loads, years }
 }
 
 test "loads fit, low days are named, and no further load would cure one" (
@@ -162,7 +162,7 @@ test "loads fit, low days are named, and no further load would cure one" (
   load: Small,
   days: List<Drawn>,
 ) {
-  chosen = drawn_plan(level, load, days)
+  chosen = plan(drawn_outlook(level, load, days))
   short = model(level, load, days, chosen.loads) else panic("a load doesn't fit")
   low = chosen.low_days(20)
   expect low == List.filled_by(days.size, i => i).filter(i => short[i] > 0)
@@ -199,7 +199,7 @@ test "no load could be put off or canceled without leaving some day shorter" (
   load: Small,
   days: List<Drawn>,
 ) {
-  expect_no_load_could_wait(level, load, days, drawn_plan(level, load, days).loads, 20)
+  expect_no_load_could_wait(level, load, days, plan(drawn_outlook(level, load, days)).loads, 20)
 }
 
 // Six weeks with a weekly tanker and a few storms. Here, far more often than in days that are drawn
@@ -231,11 +231,44 @@ test "guests lack no more than they would with no reserve, and still no load cou
     reserve = 1 + rng.below(40)
     days = stormy_weeks(edit rng)
     lacks = [reserve, 0].map(asked => {
-      loads = drawn_plan(level, 40, days, asked).loads
+      loads = plan(drawn_outlook(level, 40, days, asked)).loads
       expect_no_load_could_wait(level, 40, days, loads, asked)
       (model(level, 40, days, loads, reserve: 0) else panic("a load doesn't fit")).sum()
     })
 
     expect lacks[0] <= lacks[1]
   }
+}
+
+// The search isn't exhaustive, so these seasons are fixed, and not drawn afresh for each run.
+test "a plan that serves the guests stays, and any other becomes the least short that does" {
+  rare: List<Int> = [
+    25_604,  // Chasing the very least lack would leave the tank far shorter.
+    31_544,  // Moving loads from the plan with no reserve doesn't reach the best.
+  ]
+  var tried = 0
+  for seed in List.filled_by(10_000, i => i) + rare {
+    var rng = random.new(seed)
+    level = rng.below(41)
+    reserve = 1 + rng.below(40)
+    days = stormy_weeks(edit rng)
+    outlook = drawn_outlook(level, 40, days, reserve)
+    allowed = plan(Outlook { ..outlook, reserve: 0 }).lack()
+    chosen = plan(outlook)
+    reserved = least_short(outlook)
+    if reserved.lack() <= allowed {
+      expect chosen.loads == reserved.loads
+      continue
+    }
+
+    tried += 1
+    for weeks in 0..64 {  // Each bit says whether one of the six weeks gets its load.
+      loads = List.filled_by(days.size, i => days[i].max_loads & u8(weeks >> (i / 7)))
+      lack = model(level, 40, days, loads, reserve: 0) else continue
+      short = model(level, 40, days, loads, reserve) else continue
+      expect lack.sum() > allowed or short.sum() >= chosen.shortfall(reserve)
+    }
+  }
+
+  expect tried >= 30
 }

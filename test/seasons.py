@@ -9,11 +9,12 @@ import random
 import re
 import subprocess
 from collections import Counter, namedtuple
+from copy import copy
 from datetime import date, timedelta
 from pathlib import Path
 
 DAY = timedelta(1)
-PER_GUEST, LOSS, RESERVE = 110, 35, 4000
+PER_GUEST, LOSS = 110, 35
 WEEKDAYS = ["mon", "tue", "wed", "thu", "fri", "sat", "sun"]
 
 # How one day went in one replay. `room` is what its rain left for deliveries.
@@ -35,6 +36,7 @@ class House:
         self.today = date(2026, 1, 1) + DAY * rng.randrange(365)
         self.dates = days(self.today, self.today + DAY * planned_days)
         self.capacity = rng.choice([20_000, 30_000, 50_000])
+        self.reserve = 4000
         self.load = rng.choice([4000, 8000, 12_000])
         self.weekdays = rng.sample(WEEKDAYS, rng.randint(1, 3))
         self.loads_per_day = rng.randint(1, 2)
@@ -91,7 +93,7 @@ class House:
             "shape": {"box": {"length_cm": 400, "width_cm": 250, "depth_cm": self.capacity / 100}},
             "roof_m2": 125,
             "runoff_percent": 80,
-            "reserve_liters": RESERVE,
+            "reserve_liters": self.reserve,
             "tanker": {
                 "load_liters": self.load,
                 "loads_per_day": self.loads_per_day,
@@ -112,6 +114,17 @@ class House:
 
 
 def check(house):
+    """Checks the house's report, and that its reserve costs the guests nothing."""
+    code, lack = check_report(house)
+    unreserved = copy(house)
+    unreserved.reserve = 0
+    _, allowed = check_report(unreserved)
+    assert lack <= allowed, f"guests lack {lack} L, but only {allowed} L with no reserve"
+    return code
+
+
+def check_report(house):
+    """Returns the exit code, and the liters that guests lack over all days and years."""
     house.save()
     command = [os.environ["PROGRAM"], ".", f"--today={house.today}", f"--until={house.dates[-1]}"]
     ended = subprocess.run(command, stdout=subprocess.PIPE, text=True)
@@ -164,7 +177,7 @@ def check(house):
         arranged_line(day, liters, least_room[day]) for day, liters in arranged.items() if liters
     ], report
 
-    low = [row for day in house.dates if (row := low_row(day, evenings[day]))]
+    low = [row for day in house.dates if (row := low_row(day, evenings[day], house.reserve))]
     assert table(report, "Days below")[:-1] == low, report
     assert ended.returncode == (1 if low else 0), report
 
@@ -174,7 +187,7 @@ def check(house):
         warning="MAY NOT FIT" in report,
         guests_lack=any(row[3] != "0" for row in low),
     )
-    return ended.returncode
+    return ended.returncode, sum(it.unmet for day in house.dates for it in evenings[day])
 
 
 def arranged_line(day, liters, room):
@@ -182,8 +195,8 @@ def arranged_line(day, liters, room):
     return f"  {day:%a} {day}: {liters} L.{warning}"
 
 
-def low_row(day, evenings):
-    years = [it.year for it in evenings if it.level < RESERVE]
+def low_row(day, evenings, reserve):
+    years = [it.year for it in evenings if it.level < reserve or it.unmet]
     if not years:
         return None
     worst = [min(it.level for it in evenings), max(it.unmet for it in evenings)]
@@ -210,6 +223,11 @@ for seed in range(10, 30):
     house = House(seed, rain_years=8, logged_days=700, reading_every=7, planned_days=150)
     check(house.complicate(seed))
 assert all(reached.values()), reached
+
+# In these, looking only for the least shortfall would cost the guests water.
+for seed in (126, 240, 525):
+    check(House(seed, rain_years=8, logged_days=700, reading_every=7, planned_days=150))
+check(House(17, rain_years=100, logged_days=700, reading_every=7, planned_days=730))
 
 # Far more than any owner has: a century of rain, 30 years of daily readings and a two-year plan.
 check(House(0, rain_years=100, logged_days=11_000, reading_every=1, planned_days=730))

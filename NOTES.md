@@ -1,20 +1,7 @@
 # Notes
 
 ## Open questions
-- **Should a log with few busy or few quiet periods be refused?** Rule 6 can't be kept unless good
-  periods outnumber the bad at both ends of the line: if only one week had guests, a leak in it
-  looks just like their use. We still plan, and the report says that the rates could be far off.
-- **What if a dry year needs a load that a wet year has no room for?** The spec says that a delivery
-  must fit in every year, so the load isn't proposed, and the dry year's low days are named.
-- **Should the plan assume that a leak goes on?** The spec doesn't say. Running dry is the worse
-  mistake, so the latest leak is added to the daily loss until later readings show that it has
-  stopped, or the owner says that it's mended. Its rate is its last week's, so one bad reading at
-  the end of the log can make up a leak, or misstate one, until the next readings come.
-- **Should a load leave a margin?** It fits to the liter, going by the last reading and the
-  estimate. If guests use less, or the dipstick read low, a load with little room may not all go in.
-- **May a proposed load crowd out a later one that's already arranged?** Today it may, if it's
-  needed, and the report warns that the arranged one may not fit. Otherwise those days would be low.
-- **Does the tanker sell part loads?** We assume that it doesn't.
+None.
 
 ## Rules that must always hold
 1. In every replay, the starting water plus the inflow equals use, loss, overflow and the remaining
@@ -40,7 +27,8 @@
   the rest are left out of it, and so are whole weeks of short periods, once there are five. Longer
   and quieter periods count for more.
 - The estimate has a caution unless its four busiest and four quietest periods are apart by more
-  than a third of the whole range of guests a night.
+  than a third of the whole range of guests a night. A log with few busy or few quiet periods gets a
+  plan and that caution, and isn't refused, though rule 6 can't be kept for it.
 - Rates are whole liters. A negative use per guest is refused, and a negative loss is fitted again
   as no loss.
 - A period suggests a leak if more is missing than the dipstick's error at both ends, 15% of the
@@ -49,14 +37,19 @@
   loss.
 - As much too much water is reported as a gain. A leak beside a gain that cancels it is reported as
   a doubtful reading. Only measured periods outside a gain can show that a leak has stopped.
-- A leak is planned for at its last week's rate, or that of its last days if it has plainly changed.
-  A period that's set aside can raise that rate, but not lower it.
+- The latest leak is added to the daily loss until it's seen to stop, or the owner says that it's
+  mended. It's planned for at its last week's rate, or that of its last days if it has plainly
+  changed. A period that's set aside can raise that rate, but not lower it.
+- Loads are whole. One that a wet year has no room for isn't proposed, and the dry year's low days
+  are named.
+- A load fits to the liter, with no margin. "Least room" shows how close it is.
 - Within rule 7, the search looks for the least shortfall, added up over days and years, and doesn't
   always find it. A liter that guests lack counts the same there as a liter below the reserve for a
-  day, so it doesn't chase the very least lack.
-- An arranged delivery takes one of its day's loads. If it may not fit, even because of a proposed
-  one before it, the report warns of that. An order's "least room" is for all of that day's
-  deliveries, arranged ones included.
+  day, so it doesn't chase the very least lack. Loads are only moved for the guests' sake if the
+  plan would otherwise break rule 7.
+- An arranged delivery takes one of its day's loads. A needed load may crowd out a later arranged
+  one. The report warns of any arranged delivery that may not fit. An order's "least room" is for
+  all of that day's deliveries, arranged ones included.
 - Rain that's recorded since the last reading is used in every replay. Past rain is borrowed from
   the first day that has no record, and a replay is named for the year in which that rain starts.
 - Each past year since the first known rain is replayed, or named because a day's rain is unknown.

@@ -37,9 +37,14 @@ The plan runs from the last reading to the last booked night, or to `--until DAT
 unless you pass `--leak-mended`. The exit code is 1 if any day falls below the reserve, and 2 if no
 plan could be made.
 
+If no schedule keeps the reserve, the guests come first: they never lack more water than they would
+with a reserve of 0. So a load may be held back for them, even though the tank then spends longer
+below the reserve.
+
 ## Your files
 Put these five in a folder. Dates are written as 2026-05-04, rows may be in any order, and other
-columns are ignored. A file that's separated by semicolons has decimal commas.
+columns are ignored. A file that's separated by semicolons has decimal commas. Write numbers without
+thousands separators: in a file with a spare column, `2026-06-13,10,000` is read as 10 L.
 
 | File | Columns | |
 |-|-|-|
@@ -73,6 +78,9 @@ plan, but don't show that a run will make one: indexes and overflow are partly c
   than it has left after the arranged ones (src/setup.stet, src/forecast.stet).
 - Every ordered liter is replayed, and each proposed delivery fits in every replayed year, on top of
   that day's rain and arranged deliveries (src/schedule.stet).
+- Whatever the reserve, guests lack no more water, added up over days and replayed years, than in
+  the plan that the search makes if it's given a reserve of 0, and all else the same
+  (src/schedule.stet).
 - A plan's low days are just those that end below the reserve, or leave guests without, in some
   replay. Each has the worst year's "lowest" and "guests lack", and just the replays that are low
   (src/schedule.stet, src/report.stet).
@@ -81,8 +89,10 @@ plan, but don't show that a run will make one: indexes and overflow are partly c
   (src/report.stet).
 
 ## What's only tested
-- That a plan orders water when it's needed, and no sooner. The search isn't exhaustive, so where
-  room is tight it can name low days that some other schedule would avoid.
+- That a plan orders water when it's needed, and no sooner, and stays as near the reserve as the
+  guests' needs allow. The search isn't exhaustive, so where room is tight it can name low days, or
+  a lack of water, that some other schedule would avoid.
+- That changing the reserve in cistern.json changes nothing else that the search is given.
 - The estimate, which src/regression.py makes with `statistics.linear_regression` and `median`. It
   runs in a sandbox, and its answer is checked for range on every run. That one leak or misreading
   isn't blamed on the guests is tested on generated logs, read daily or weekly. It can fail if few
@@ -92,4 +102,4 @@ plan, but don't show that a run will make one: indexes and overflow are partly c
   choosing and naming the past years, and matching dates to their rain.
 - Passing today's date and the rates to the forecast, printing each figure in its row, and the exit
   code. test/seasons.py works out the built program's replays, least room, warnings and low days
-  again, and checks its orders, for 41 made-up houses.
+  again, and checks its orders, for 45 made-up houses, each with its reserve and with none.

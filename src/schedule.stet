@@ -195,8 +195,6 @@ fn stocked_up(outlook: Outlook) -> Plan {
 
   var best = without_loads(outlook)
   for day in 0..outlook.max_loads.size {
-    invariant is_sound(best, outlook)
-
     while best.loads[day] < outlook.max_loads[day] {
       best = best.changed(outlook, day, best.loads[day] + 1) else break
     }

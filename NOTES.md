@@ -9,12 +9,15 @@ None.
 2. The tank never holds less than nothing or more than it can, and guests only go without when it's
    empty.
 3. A proposed delivery fits in the tank in every replayed year.
-4. A delivery is only proposed for a day when the tanker can come.
+4. Every proposed load is a size that the tanker sells, on a day when it can come.
 5. Every day that falls below the reserve, in any replayed year, is named.
 6. One leak or one misread dipstick isn't blamed on the guests, and the leak is pointed out.
 7. Guests never lack more water, added up over days and replayed years, than in the plan for the
    same files and options with a reserve of 0.
-8. No load is ordered that could come later, or not at all, without leaving some day shorter.
+8. No load is ordered that could come later, at its size, or not at all, without leaving some day
+   shorter.
+9. Allowing part loads never leaves guests lacking more water, in all, than whole loads alone.
+10. The total is exactly what the proposed loads cost, to the cent.
 
 ## Other rules
 - Each day, rain comes first, then the tanker, then the loss, and then the guests' use. A day is low
@@ -40,8 +43,23 @@ None.
 - The latest leak is added to the daily loss until it's seen to stop, or the owner says that it's
   mended. It's planned for at its last week's rate, or that of its last days if it has plainly
   changed. A period that's set aside can raise that rate, but not lower it.
-- Loads are whole. One that a wet year has no room for isn't proposed, and the dry year's low days
-  are named.
+- Loads are whole, unless the tanker has `part_loads`. A load that a wet year has no room for isn't
+  proposed, and the dry year's low days are named, over the line "No schedule was found that keeps
+  the reserve and fits in every year."
+- A part load is `least_liters` and any number of steps, below a whole load. It takes one of its
+  day's loads. At most one is proposed a day, not counting arranged deliveries, so rule 8 doesn't
+  move one to a day that has another.
+- The plan of whole loads stays unless part loads give less lack or less shortfall. If guests lack
+  the same, the shortfall is no greater. Within that and rules 7 and 9, the search looks for the
+  least shortfall, and then the fewest loads.
+- With part loads, if taking the most that fits on every tanker day would leave no low day, the plan
+  has none.
+- A load is only cut for lack of room: no part load could be the next size up, with every proposed
+  load still fitting. After the largest part load comes a whole one.
+- A load costs `euros_per_load` plus its water, and each is rounded to the cent, half up. Arranged
+  deliveries aren't priced or counted in the total. Prices never change the plan.
+- A missing or bad field in `part_loads` or `price` is refused by name. A `null` in place of either
+  setting is the same as leaving it out.
 - A load fits to the liter, with no margin. "Least room" shows how close it is.
 - Within rule 7, the search looks for the least shortfall, added up over days and years, and doesn't
   always find it. A liter that guests lack counts the same there as a liter below the reserve for a

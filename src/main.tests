@@ -80,7 +80,7 @@ test "a wet year's storm blocks the load, so the dry year's low days are named" 
       Sat 2026-06-06     960            0  2024
       Sun 2026-06-07     120            0  2024
       Mon 2026-06-08       0          720  2024
-      No tanker day was found that's in time for these and has room in every year.
+      No schedule was found that keeps the reserve and fits in every year.
 
     """
   with_house(() => {
@@ -276,7 +276,7 @@ test "a load isn't spent on the reserve if guests would then go without" with sc
       Sun 2026-10-18   2,440            0  2024
       Mon 2026-10-19   1,200            0  every year
       Sun 2026-10-25   3,760            0  2024
-      No tanker day was found that's in time for these and has room in every year.
+      No schedule was found that keeps the reserve and fits in every year.
 
     """
   (reserve, exit_code, ending) =

@@ -189,7 +189,7 @@ pub fn low_days(coming: Forecast, plan: Plan) -> Text {
 
   title = "Days below the reserve"
   if rows.size == 1 { return section(title, ["None, in any replayed year."]) }
-  advice = "No tanker day was found that's in time for these and has room in every year."
+  advice = "No schedule was found that keeps the reserve and fits in every year."
   section(title, aligned(rows, last: :left) + [advice])
 }
 

@@ -3,6 +3,7 @@ import json
 import time { Date }
 import ./logbook { Files, Logbook }
 import ./periods { Period, Sounding }
+import ./price { Euros, Price, Rate }
 import ./setup { Setup }
 
 pub fn date(text: Str) -> Date { Date.parse(text) else panic("that isn't a date") }
@@ -17,6 +18,10 @@ pub const house_json = `
   `
 
 pub fn house() -> Setup { json.decode_strict<Setup>(house_json) }
+
+pub fn price_of(per_load: Euros, per_m3: Euros) -> Price {
+  Price { euros_per_load: Rate { amount: per_load }, euros_per_m3: Rate { amount: per_m3 } }
+}
 
 // Reads a logbook for that house on 2026-06-01. Each text has a file's rows, with spaces between.
 pub fn log_of(readings: Str, bookings: Str = "", deliveries: Str = "", rain: Str = "") -> Logbook {

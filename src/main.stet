@@ -61,7 +61,7 @@ fn run(options: Options) -> u8 {
     report.findings(findings, history),
     report.assumptions(coming, leak),
     report.booked(coming, plan),
-    report.proposed(coming, plan),
+    report.proposed(coming, plan, house.tanker.price),
     report.replays(coming, plan),
     report.low_days(coming, plan),
   ]

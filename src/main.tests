@@ -235,13 +235,15 @@ data October {
   stays: List<Text>,
   storms: List<Text> = [],
   arranged: Text = "",
+  settings: List<Text> = [],  // the tanker's other fields
 }
 
 fn with_october(house: October, check: fn(CommandResult)) {
+  others = house.settings.map(setting => ", {setting}").join("")
   setup = """
     \{"shape": \{"box": \{"length_cm": 400, "width_cm": 250, "depth_cm": 200}},
      "roof_m2": 125, "runoff_percent": 80, "reserve_liters": {house.reserve},
-     "tanker": \{"load_liters": {house.load}, "weekdays": [{house.weekdays}]}}
+     "tanker": \{"load_liters": {house.load}, "weekdays": [{house.weekdays}]{others}}}
     """
   depths = """
     date,depth_cm
@@ -370,4 +372,62 @@ test "a needed load may crowd out a later arranged one, with a warning" with sce
     expect ended.stdout.contains("15,000 L. MAY NOT FIT: one year has room for 11,200 L.\n")
     expect ended.exit_code == 0
   })
+}
+
+fn price(per_load: Str, per_m3: Str) -> Text {
+  "\"price\": \{\"euros_per_load\": {per_load}, \"euros_per_m3\": {per_m3}}"
+}
+
+// Two whole loads keep this house's reserve.
+fn well_supplied(settings: [Text]) -> October {
+  October {
+    reserve: 3000,
+    depth_cm: 90,
+    stays: ["2026-10-05,2026-10-12,4", "2026-10-12,2026-10-25,14"],
+    storms: ["2024-10-10,60"],
+    settings,
+  }
+}
+
+const two_priced_loads = """
+  Deliveries to order
+    date            loads  liters  least room   euros
+    Tue 2026-10-06      1  10,000      11,440  501.50
+    Tue 2026-10-20      1  10,000      12,400  501.50
+    In all: 2 loads, 20,000 L, 1,003.00 euros.
+
+  Replays
+  """
+
+test "with a price, each order has its cost, and there's a total" with scenarios {
+  with_october(well_supplied([price("420.0", "8.15")]), ended => {
+    expect ended.stdout.contains(two_priced_loads) and ended.exit_code == 0
+  })
+}
+
+test "a price may be any whole cents from 0 to 100,000 euros" with scenarios {
+  (rate, total) = each(("0", "0.00"), ("0.070", "1.54"), ("1e5", "2,200,000.00"))
+  with_october(well_supplied([price(rate, rate)]), ended => {
+    expect ended.stdout.contains("In all: 2 loads, 20,000 L, {total} euros.\n")
+  })
+}
+
+fn expect_refused(setting: Str, field: Str) {
+  with_october(well_supplied([setting]), ended => {
+    expect ended.exit_code == 2 and ended.stdout == "" and ended.stderr.contains(field)
+  })
+}
+
+test "a bad price is refused by name" with scenarios {
+  bad = each("6.505", "-0.01", "100000.01", "1e30", "null", "true", `"6.5"`)
+  (setting, field) = each((price(bad, "1"), "euros_per_load"), (price("1", bad), "euros_per_m3"))
+  expect_refused(setting, field)
+}
+
+test "a setting that lacks a field is refused by name" with scenarios {
+  (setting, field) = each(
+    (`"price": {"euros_per_m3": 1}`, "euros_per_load"),
+    (`"price": {"euros_per_load": 1}`, "euros_per_m3"),
+  )
+  expect_refused(setting, field)
 }

@@ -5,6 +5,7 @@ import zone
 import ./forecast { Forecast }
 import ./leaks { Finding }
 import ./periods { History }
+import ./price { Euros, Price }
 import ./schedule { Plan }
 import ./usage { Usage }
 import ./water { Liters }
@@ -102,16 +103,58 @@ fn room_warning(coming: Forecast, plan: Plan, day: Int, amount: Int) -> Text {
   if amount > room { ". MAY NOT FIT: one year has room for {liters(room)}" } else { "" }
 }
 
-pub fn proposed(coming: Forecast, plan: Plan) -> Text {
+pub fn proposed(coming: Forecast, plan: Plan, prices: Price?) -> Text {
   proved require is_plan_for(coming, plan)
 
   var rows: List<List<Text>> = [["date", "loads", "liters", "least room"]]
+  if prices is not none { rows[0].push("euros") }
   for day, date in coming.dates {
     order = order_on(coming, plan, day) else continue
-    rows.push(row(with_weekday(date), [order.loads, order.liters, order.room]))
+    var cells = row(with_weekday(date), [order.loads, order.liters, order.room])
+    if prices is some(asked) { cells.push(euros(cost_on(coming, plan, day, asked))) }
+    rows.push(cells)
   }
 
-  section("Deliveries to order", if rows.size == 1 { ["None."] } else { aligned(rows) })
+  title = "Deliveries to order"
+  if rows.size == 1 { return section(title, ["None."]) }
+  var lines = aligned(rows)
+  if prices is some(asked) {
+    all = bill(coming, plan, asked)
+    loads = all.loads.with_noun("load")
+    lines.push("In all: {loads}, {liters(all.liters)}, {euros(all.cost)} euros.")
+  }
+
+  section(title, lines)
+}
+
+data Bill { loads: Int = 0, liters: Int = 0, cost: Euros = 0 }
+
+fn bill(coming: Forecast, plan: Plan, prices: Price) -> Bill {
+  proved require is_plan_for(coming, plan)
+  claim result.loads == plan.loads.sum()
+  claim result.liters
+    == range_list(0, plan.loads.size).sum(day => plan.loads[day] * coming.outlook.load)
+  claim result.cost.units
+    == range_list(0, plan.loads.size).sum(day => cents_on(coming, plan, day, prices))
+
+  var all = Bill {}
+  for day, loads in plan.loads {
+    all.loads += loads
+    all.liters += loads * coming.outlook.load
+    all.cost += cost_on(coming, plan, day, prices)
+  }
+
+  all
+}
+
+fn cost_on(coming: Forecast, plan: Plan, day: Int, prices: Price) -> Euros {
+  claim result.units == cents_on(coming, plan, day, prices)
+
+  prices.of_load(coming.outlook.load) * plan.loads[day]
+}
+
+spec fn cents_on(coming: Forecast, plan: Plan, day: Int, prices: Price) -> Int {
+  (plan.loads.get(day) else 0) * prices.cents_for(coming.outlook.load)
 }
 
 data Order { loads: Int, liters: Int, room: Int }
@@ -239,3 +282,5 @@ fn section(title: Str, lines: [Text]) -> Text {
 }
 
 fn liters(amount: Int) -> Text { "{amount.with_commas()} L" }
+
+fn euros(amount: Euros) -> Text { amount.text().with_commas() }

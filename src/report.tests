@@ -1,4 +1,4 @@
-import ./fixtures { Guests, date, periods_of }
+import ./fixtures { Guests, date, periods_of, price_of }
 import ./schedule { Outlook }
 import ./usage
 import ./water { Flows, Liters, Tank }
@@ -23,12 +23,31 @@ test "an order has all of its loads, and the room that the wettest year's rain l
   rains[each(0..3)] = 30
   var coming = one_day(10, rains, demand: 12, arranged: 2)
   coming.outlook.max_loads[0] = 9
-  expect proposed(coming, schedule.plan(coming.outlook)) == """
+  expect proposed(coming, schedule.plan(coming.outlook), none) == """
     Deliveries to order
       date            loads  liters  least room
       Tue 2026-06-02      4      20          60
 
     """
+}
+
+test "each load is rounded by itself, and an arranged delivery isn't priced or counted" {
+  var coming = one_day(10, [0], demand: 12, arranged: 2)
+  prices = price_of(1, 1)
+  expect proposed(coming, schedule.plan(coming.outlook), prices) == "Deliveries to order\n  None.\n"
+
+  coming.outlook.max_loads[0] = 9
+  expect proposed(coming, schedule.plan(coming.outlook), prices) == """
+    Deliveries to order
+      date            loads  liters  least room  euros
+      Tue 2026-06-02      4      20          90   4.04
+      In all: 4 loads, 20 L, 4.04 euros.
+
+    """
+
+  coming.outlook.max_loads[0] = 1
+  expect proposed(coming, schedule.plan(coming.outlook), prices)
+    .ends_with("In all: 1 load, 5 L, 1.01 euros.\n")
 }
 
 test "that day's rain counts against an arranged delivery's room" {

@@ -1,6 +1,7 @@
 // What cistern.json says: the facts about the house that don't change from day to day.
 import json { Json }
 import time { Date }
+import ./price { Price }
 import ./shape { Centimeters, Shape }
 import ./water { Liters }
 
@@ -29,6 +30,7 @@ pub data Tanker {
   also_on: List<Date> = [],
   not_on: List<Date> = [],
   notice_days: Size = 1,
+  price: Price? = none,
 } where load_liters > 0, "load_liters must be more than 0"
 
 // The water that this much rain puts in the tank.

@@ -1,31 +1,114 @@
 // Chooses the days for deliveries. A day here is a position in the plan, counted from 0.
+import ./part_loads
+import ./sizes { PartLoads }
 import ./water { Day, Flows, Liters, Replay, Tank }
 
 pub data Outlook {
   tank: Tank,
   reserve: Liters,
   load: Liters,
+  part_loads: PartLoads? = none,
   max_loads: List<u8>,       // for each day, how many loads the tanker could bring
   years: List<List<Flows>>,  // for each replayed year, each day's flows before any are proposed
 } where every year in years { year.size == max_loads.size }
 
-// How many loads to order for each day, and how each year goes with them.
-pub data Plan { loads: List<u8>, replays: List<Replay> }
+// What to order for each day, and how each year goes with it.
+pub data Plan {
+  loads: List<u8>,      // counting a part load as one
+  parts: List<Liters>,  // the size of the day's part load, or 0 if it has none
+  replays: List<Replay>,
+}
 
 // Looks for the least shortfall, among plans in which guests lack no more than they would with no
-// reserve.
+// reserve, or with whole loads alone.
 pub fn plan(outlook: Outlook) -> Plan {
   claim is_sound(result, outlook)
 
   // Every liter that the owner pays for is replayed, and none spills on the day of an order.
   claim every year, replay in result.replays {
     every i, day in replay.days {
-      day.delivered - outlook.years[year][i].delivered == result.loads[i] * outlook.load
+      day.delivered - outlook.years[year][i].delivered
+          == liters_in(result.loads[i], result.parts[i], outlook.load)
         and (result.loads[i] == 0 or day.overflow == 0)
     }
   }
 
-  // These two give `reserve_costs_guests_nothing`.
+  // These give `reserve_costs_guests_nothing` and `part_loads_cost_guests_nothing`.
+  claim unmet_in_all(result)
+    <= unmet_in_all(in_whole_loads(Outlook { ..outlook, part_loads: none }))
+  claim if outlook.part_loads is some(sold) {
+    unreserved = unmet_in_all(for_guests(Outlook { ..outlook, reserve: 0 }, sold))
+    unmet_in_all(result) <= unreserved
+      and (outlook.reserve > 0 or unmet_in_all(result) == unreserved)
+  } else {
+    unmet_in_all(result) == unmet_in_all(in_whole_loads(outlook))
+  }
+
+  sold = outlook.part_loads else return in_whole_loads(outlook)
+  if outlook.reserve == 0 { return for_guests(outlook, sold) }
+  whole = in_whole_loads(Outlook { ..outlook, part_loads: none })
+  if whole.lack() == 0 { return with_part_loads(outlook, sold, whole, rival: whole) }
+  with_part_loads(outlook, sold, whole, rival: for_guests(Outlook { ..outlook, reserve: 0 }, sold))
+}
+
+// The reserve is there to protect the guests, so asking for one never costs them water.
+pub proof fn reserve_costs_guests_nothing(outlook: Outlook) {
+  claim if plan(outlook) returns reserved {
+    if plan(Outlook { ..outlook, reserve: 0 }) returns unreserved {
+      unmet_in_all(reserved) <= unmet_in_all(unreserved)
+    }
+  }
+}
+
+pub proof fn part_loads_cost_guests_nothing(outlook: Outlook) {
+  claim if plan(outlook) returns with_parts {
+    if plan(Outlook { ..outlook, part_loads: none }) returns whole {
+      unmet_in_all(with_parts) <= unmet_in_all(whole)
+    }
+  }
+}
+
+// The plan, with part loads, for an outlook that has no reserve.
+fn for_guests(outlook: Outlook, sold: PartLoads) -> Plan {
+  claim is_sound(result, outlook)
+  claim unmet_in_all(result)
+    <= unmet_in_all(in_whole_loads(Outlook { ..outlook, part_loads: none }))
+
+  whole = in_whole_loads(Outlook { ..outlook, part_loads: none })
+  with_part_loads(outlook, sold, whole, rival: whole)
+}
+
+// Looks for a plan in which guests lack no more than in either of these. The plan of whole loads
+// stays unless another has less lack or less shortfall.
+fn with_part_loads(outlook: Outlook, sold: PartLoads, whole: Plan, rival: Plan) -> Plan {
+  proved require is_sound(whole, outlook) and is_sound(rival, outlook)
+  claim is_sound(result, outlook)
+  claim unmet_in_all(result) <= min(unmet_in_all(whole), unmet_in_all(rival))
+
+  reserve = outlook.reserve
+  allowed = min(whole.lack(), rival.lack())
+  if whole.rank(reserve, allowed) == (allowed, 0) { return whole }
+  found = tidied(outlook, sold, part_loads.fullest(outlook, sold))
+  best = if rival.rank(reserve, allowed) < found.rank(reserve, allowed) { rival } else { found }
+  if best.rank(reserve, allowed) < whole.rank(reserve, allowed) { best } else { whole }
+}
+
+// Enlarges part loads and puts loads off until nothing changes. Neither leaves any day shorter.
+fn tidied(outlook: Outlook, sold: PartLoads, take proposed: List<Liters>) -> Plan {
+  claim is_sound(result, outlook)
+
+  var liters = proposed
+  loop {
+    best = put_off(outlook, with_liters(outlook, part_loads.enlarged(outlook, sold, liters)))
+    if best.liters(outlook.load) == liters { return best }
+    liters = best.liters(outlook.load)
+  }
+}
+
+// Looks for the least shortfall, among plans of whole loads in which guests lack no more than they
+// would with no reserve.
+fn in_whole_loads(outlook: Outlook) -> Plan {
+  claim is_sound(result, outlook)
   claim unmet_in_all(result) <= unmet_in_all(least_short(Outlook { ..outlook, reserve: 0 }))
   claim if outlook.reserve == 0 { unmet_in_all(result) == unmet_in_all(least_short(outlook)) }
 
@@ -42,15 +125,6 @@ pub fn plan(outlook: Outlook) -> Plan {
     second
   } else {
     first
-  }
-}
-
-// The reserve is there to protect the guests, so asking for one never costs them water.
-pub proof fn reserve_costs_guests_nothing(outlook: Outlook) {
-  claim if plan(outlook) returns reserved {
-    if plan(Outlook { ..outlook, reserve: 0 }) returns unreserved {
-      unmet_in_all(reserved) <= unmet_in_all(unreserved)
-    }
   }
 }
 
@@ -165,24 +239,33 @@ fn put_off(outlook: Outlook, take start: Plan) -> Plan {
 
   var best = start
   for day in reverse 0..outlook.max_loads.size {
-    while best.loads[day] > 0 { best = best.with_later_load(outlook, day) else break }
+    while best.whole_loads(day) > 0 {
+      best = best.with_later_load(outlook, day, outlook.load) else break
+    }
+
+    if best.parts[day] > 0 {
+      best = best.with_later_load(outlook, day, best.parts[day]) else continue
+    }
   }
 
   best
 }
 
-// Moves one of that day's loads later, or cancels it if no day needs it. Returns none if it has to
-// stay.
-fn Plan.with_later_load(self, outlook: Outlook, day: Int) -> Plan? {
+// Moves that day's load of this size later, or cancels it if no day needs it. Returns none if it
+// has to stay.
+fn Plan.with_later_load(self, outlook: Outlook, day: Int, size: Liters) -> Plan? {
   proved require is_sound(self, outlook)
   claim if result is some(changed) { is_sound(changed, outlook) }
 
-  fewer = @changed(outlook, day, @loads[day] - 1) else panic("less water still fits")
+  part = if size < outlook.load { size } else { 0 }
+  fewer =
+    @changed(outlook, day, @loads[day] - 1, @parts[day] - part) else panic("less water still fits")
   days = List.filled_by(@loads.size, i => i)
   needed_on = days.first_where(i => @improves_on(fewer, i, outlook.reserve)) else return fewer
   for later in reverse day + 1..needed_on + 1 {
-    if fewer.loads[later] == outlook.max_loads[later] { continue }
-    if fewer.changed(outlook, later, fewer.loads[later] + 1) is some(moved) { return moved }
+    if @loads[later] == outlook.max_loads[later] or (part > 0 and @parts[later] > 0) { continue }
+    moved = fewer.changed(outlook, later, @loads[later] + 1, @parts[later] + part) else continue
+    return moved
   }
 
   none
@@ -215,30 +298,56 @@ fn stocked_up(outlook: Outlook) -> Plan {
 fn without_loads(outlook: Outlook) -> Plan {
   claim is_sound(result, outlook)
 
-  with_loads(outlook, List.filled(outlook.max_loads.size, u8(0)))
+  days = outlook.max_loads.size
+  with_loads(outlook, List.filled(days, u8(0)), List.filled(days, Liters(0)))
 }
 
-// Returns the plan with this many loads on that day, or none if the tanker can't bring them or any
-// of the plan's deliveries would no longer fit. The searches change a plan only through this.
-fn Plan.changed(self, outlook: Outlook, day: Int, count: u8) -> Plan? {
-  proved require keeps_to_tanker_days(@loads, outlook.max_loads)
+// Makes a plan of what part_loads.stet proposes. Nothing there is proved, so it's all checked here.
+fn with_liters(outlook: Outlook, liters: [Liters]) -> Plan {
+  require liters.size == outlook.max_loads.size
+  claim is_sound(result, outlook)
+
+  loads = liters.map(amount => u8(amount.ceil_div(outlook.load)))
+  parts = liters.map(amount => Liters(amount % outlook.load))
+  for day, count in loads {
+    if not outlook.offers(day, count, parts[day]) { panic("the tanker brings what's proposed") }
+  }
+
+  made = with_loads(outlook, loads, parts)
+  if not made.fits(outlook.tank.capacity) { panic("what's proposed was sized to fit") }
+  made
+}
+
+// Returns the plan with this many loads on that day, of which one may be a part load. It's none if
+// the tanker can't bring them or any of the plan's deliveries would no longer fit. The searches
+// here change a plan only through this.
+fn Plan.changed(self, outlook: Outlook, day: Int, count: u8, part: Liters = 0) -> Plan? {
+  proved require keeps_to_tanker(@loads, @parts, outlook)
   claim if result is some(changed) { is_sound(changed, outlook) }
 
-  if count > outlook.max_loads[day] { return none }
+  if not outlook.offers(day, count, part) { return none }
 
   // Most loads that don't fit fail on their own day, and it takes no replay to see that.
-  added = (Int(count) - @loads[day]) * outlook.load
+  added = ordered(count, part, outlook.load) - @liters_on(day, outlook.load)
   if added > 0 and added > @room_left(day, outlook.tank.capacity) { return none }
 
-  var loads = copy @loads
+  var loads = copy @loads, parts = copy @parts
   loads[day] = count
-  trial = with_loads(outlook, loads)
+  parts[day] = part
+  trial = with_loads(outlook, loads, parts)
   if trial.fits(outlook.tank.capacity) { trial } else { none }
+}
+
+fn Outlook.offers(self, day: Int, count: u8, part: Liters) -> Bool {
+  if count > @max_loads[day] { return false }
+  if part == 0 { return true }
+  sold = @part_loads else return false
+  count > 0 and part < @load and sold.most_within(part, @load) == part
 }
 
 pub spec fn is_sound(plan: Plan, outlook: Outlook) -> Bool {
   is_replay_of(plan, outlook)
-    and keeps_to_tanker_days(plan.loads, outlook.max_loads)
+    and keeps_to_tanker(plan.loads, plan.parts, outlook)
     and has_room(plan, outlook.tank.capacity)
 }
 
@@ -247,23 +356,41 @@ pub spec fn is_replay_of(plan: Plan, outlook: Outlook) -> Bool {
   plan.loads.size == outlook.max_loads.size
     and plan.replays.size == outlook.years.size
     and every year, replay in plan.replays {
-      is_year_of(replay, outlook.tank, outlook.years[year], plan.loads, outlook.load)
+      is_year_of(replay, outlook.tank, outlook.years[year], plan.loads, plan.parts, outlook.load)
     }
 }
 
-// This works out the liters itself. If it called `plus_loads`, a slip there would be in both the
-// code and its spec.
-spec fn is_year_of(replay: Replay, tank: Tank, year: [Flows], loads: [u8], load: Liters) -> Bool {
+spec fn is_year_of(
+  replay: Replay,
+  tank: Tank,
+  year: [Flows],
+  loads: [u8],
+  parts: [Liters],
+  load: Liters,
+) -> Bool {
   replay.totals.start == tank.level
-    and replay.days.size == year.size == loads.size
+    and replay.days.size == year.size == loads.size == parts.size
     and every i, day in replay.days {
-      day.delivered == year[i].delivered + loads[i] * load
+      day.delivered == year[i].delivered + liters_in(loads[i], parts[i], load)
         and water.follows(day, tank.capacity, Flows { ..year[i], delivered: day.delivered })
     }
 }
 
-pub spec fn keeps_to_tanker_days(loads: [u8], max_loads: [u8]) -> Bool {
-  loads.size == max_loads.size and every i, count in loads { count <= max_loads[i] }
+// This works out the liters itself. If it called `ordered`, a slip there would be in both the code
+// and its spec.
+pub spec fn liters_in(count: Int, part: Int, load: Int) -> Int {
+  if part == 0 { count * load } else { (count - 1) * load + part }
+}
+
+// Whether each day has no more loads than the tanker could bring, and any part load is one of them,
+// in a size that it sells.
+pub spec fn keeps_to_tanker(loads: [u8], parts: [Liters], outlook: Outlook) -> Bool {
+  loads.size == parts.size == outlook.max_loads.size and every i, count in loads {
+    count <= outlook.max_loads[i]
+      and if parts[i] > 0 {
+        count > 0 and outlook.part_loads is some(sold) and sold.sells(parts[i], outlook.load)
+      }
+  }
 }
 
 // Whether, in every year, the tank can hold each proposed delivery on top of that day's rain.
@@ -280,21 +407,35 @@ pub spec fn unmet_in_all(plan: Plan) -> Int {
   plan.replays.sum(replay => replay.days.sum(day => day.unmet))
 }
 
-fn plus_loads(flows: Flows, count: u8, load: Liters) -> Flows {
-  Flows { ..flows, delivered: flows.delivered + Int(count) * load }
+fn ordered(count: u8, part: Liters, load: Liters) -> Int {
+  claim result == liters_in(count, part, load)
+
+  (Int(count) - Int(part > 0)) * load + part
 }
 
-fn with_loads(outlook: Outlook, take loads: List<u8>) -> Plan {
-  require loads.size == outlook.max_loads.size
-  claim is_replay_of(result, outlook) and result.loads == old loads
+pub fn Plan.whole_loads(self, day: Int) -> Int { Int(@loads[day]) - Int(@parts[day] > 0) }
 
+pub fn Plan.liters_on(self, day: Int, load: Liters) -> Int {
+  ordered(@loads[day], @parts[day], load)
+}
+
+fn Plan.liters(self, load: Liters) -> List<Liters> {
+  List.filled_by(@loads.size, day => Liters(@liters_on(day, load)))
+}
+
+fn with_loads(outlook: Outlook, take loads: List<u8>, take parts: List<Liters>) -> Plan {
+  require loads.size == parts.size == outlook.max_loads.size
+  claim is_replay_of(result, outlook) and result.loads == old loads and result.parts == old parts
+
+  liters = List.filled_by(loads.size, i => ordered(loads[i], parts[i], outlook.load))
   var replays = List<Replay>()
   for year in outlook.years {
-    flows = List.filled_by(year.size, i => plus_loads(year[i], loads[i], outlook.load))
+    flows =
+      List.filled_by(year.size, i => Flows { ..year[i], delivered: year[i].delivered + liters[i] })
     replays.push(water.replay(outlook.tank, flows))
   }
 
-  Plan { loads, replays }
+  Plan { loads, parts, replays }
 }
 
 fn Plan.fits(self, capacity: Liters) -> Bool {

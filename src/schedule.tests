@@ -131,12 +131,16 @@ data Drawn { max_loads: Loads, arranged: Small, demand: Small, loss: Small, rain
 // Returns each day's shortfall over both years, or none if a load doesn't fit. With a reserve of 0,
 // that's what the guests lack.
 fn model(level: Int, load: Int, days: [Drawn], loads: [u8], reserve: Int = 20) -> List<Int>? {
+  model_of_orders(level, days, loads.map(count => count * load), reserve)
+}
+
+fn model_of_orders(level: Int, days: [Drawn], orders: [Int], reserve: Int) -> List<Int>? {
   var short = List.filled(days.size, 0)
   for year in 0..2 {
     var liters = level
     for i, day in days {
-      liters += day.rains[year] + day.arranged + loads[i] * load
-      if liters > 100 and loads[i] > 0 { return none }
+      liters += day.rains[year] + day.arranged + orders[i]
+      if liters > 100 and orders[i] > 0 { return none }
       liters = max(min(liters, 100) - day.loss, 0) - day.demand
       short[i] += max(reserve - liters, 0)
       liters = max(liters, 0)
@@ -271,4 +275,126 @@ test "a plan that serves the guests stays, and any other becomes the least short
   }
 
   expect tried >= 30
+}
+
+// A drawn house whose tanker sells part loads.
+data House { level: Small, reserve: Small, load: Small, sold: PartLoads, days: List<Drawn> }
+
+fn House.outlook(self) -> Outlook {
+  Outlook { ..drawn_outlook(@level, @load, @days, @reserve), part_loads: @sold }
+}
+
+// Every size of load, from the least to a whole one.
+fn House.sizes(self) -> List<Int> {
+  var all = List<Int>()
+  for size in @sold.least_liters..@load {
+    if (size - @sold.least_liters) % @sold.step_liters == 0 { all.push(size) }
+  }
+
+  all + [Int(@load)]
+}
+
+// Every amount that could be ordered for that day.
+fn House.amounts(self, day: Int) -> List<Int> {
+  var all: List<Int> = [0]
+  for whole in 0..@days[day].max_loads { all += @sizes().map(size => whole * @load + size) }
+  all
+}
+
+fn House.shortfalls(self, orders: [Int]) -> List<Int>? {
+  model_of_orders(@level, @days, orders, @reserve)
+}
+
+// The lack and the shortfall in all, or none if an order doesn't fit.
+fn House.outcome(self, orders: [Int]) -> (Int, Int)? {
+  lacks = try model_of_orders(@level, @days, orders, 0)
+  (lacks.sum(), (try @shortfalls(orders)).sum())
+}
+
+fn planned_orders(outlook: Outlook) -> List<Int> {
+  plan(outlook).liters(outlook.load).map(liters => Int(liters))
+}
+
+fn expect_no_worse_for_part_loads(house: House, orders: [Int]) {
+  outcome = house.outcome(orders) else panic("a load doesn't fit")
+  whole = planned_orders(Outlook { ..house.outlook(), part_loads: none })
+  expect orders == whole or (house.outcome(whole) is some(other) and outcome < other)
+
+  unreserved = planned_orders(Outlook { ..house.outlook(), reserve: 0 })
+  expect house.outcome(unreserved) is some((lack, _)) and outcome.0 <= lack
+
+  var fullest = List.filled(orders.size, 0)
+  for day in 0..orders.size {
+    for amount in reverse house.amounts(day) {
+      fullest[day] = amount
+      if amount == 0 or house.shortfalls(fullest) is not none { break }
+    }
+  }
+
+  if house.outcome(fullest) == (0, 0) { expect outcome == (0, 0) }
+}
+
+fn expect_no_load_could_grow_or_wait(house: House, orders: [Int]) {
+  short = house.shortfalls(orders) else panic("a load doesn't fit")
+  for day, amount in orders {
+    expect house.amounts(day).has(amount)
+    part = amount % house.load
+    if part > 0 {
+      var larger = copy orders
+      larger[day] = house.amounts(day).first_where(next => next > amount) else panic("it's cut")
+      expect house.shortfalls(larger) is none
+    }
+
+    for size in [part, house.load].filter(it => 0 < it <= amount) {
+      for later in day + 1..=orders.size {  // A load that's put off past the end is canceled.
+        var other = copy orders
+        other[day] -= size
+        if later < orders.size {
+          if other[later].ceil_div(house.load) == house.days[later].max_loads { continue }
+          if size == part and other[later] % house.load > 0 { continue }
+          other[later] += size
+        }
+
+        if house.shortfalls(other) is some(after) {
+          expect any i, liters in after { liters > short[i] }
+        }
+      }
+    }
+  }
+}
+
+fn expect_rules_for_part_loads(house: House) {
+  orders = planned_orders(house.outlook())
+  expect_no_worse_for_part_loads(house, orders)
+  expect_no_load_could_grow_or_wait(house, orders)
+}
+
+type Load = Small where it > 0
+
+test "part loads keep to their rules on any days" (
+  level: Small,
+  reserve: Small,
+  load: Load,
+  least: Load,
+  step: Load,
+  days: List<Drawn>,
+) {
+  sold = PartLoads { least_liters: min(least, load), step_liters: min(step, load) }
+  expect_rules_for_part_loads(House { level, reserve, load, sold, days })
+}
+
+fn stormy_house(seed: u64) -> House {
+  var rng = random.new(seed)
+  sold = PartLoads { least_liters: 5 + rng.below(25), step_liters: 1 + rng.below(15) }
+  House {
+    level: rng.below(41),
+    reserve: rng.below(41),
+    load: 40,
+    sold,
+    days: stormy_weeks(edit rng),
+  }
+}
+
+test "part loads keep to their rules in stormy weeks" (seed: u64) {
+  for i in 0..5 { expect_rules_for_part_loads(stormy_house(seed +% u64(i))) }
 }

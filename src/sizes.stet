@@ -13,7 +13,7 @@ pub spec fn PartLoads.sells(self, liters: Int, load: Int) -> Bool {
 // The most that one day's order can have within this limit, in whole loads and one part load.
 pub fn PartLoads.most_within(self, limit: Liters, load: Liters) -> Liters {
   require load > 0
-  claim result <= limit
+  claim result <= limit and (result % load == 0 or @sells(result % load, load))
 
   part = limit % load
   limit - if part < @least_liters { part } else { (part - @least_liters) % @step_liters }

@@ -82,6 +82,7 @@ pub fn forecast(log: Logbook, house: Setup, request: Request) -> Forecast {
     tank: Tank { capacity: house.shape.capacity(), level: house.shape.liters_at(reading.depth_cm) },
     reserve: house.reserve_liters,
     load: house.tanker.load_liters,
+    part_loads: house.tanker.part_loads,
     max_loads: dates.map(date => {
       house.tanker.free_loads(date, request.today, log.deliveries_on(date).size)
     }),
@@ -118,6 +119,7 @@ spec fn has_logged_flows(year: [Flows], dates: [Date], log: Logbook, request: Re
 // today.
 spec fn offers_free_loads(made: Forecast, log: Logbook, tanker: Tanker, today: Date) -> Bool {
   made.outlook.load == tanker.load_liters
+    and made.outlook.part_loads == tanker.part_loads
     and made.outlook.max_loads.size == made.dates.size
     and every i, date in made.dates {
       made.outlook.max_loads[i]

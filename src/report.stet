@@ -107,10 +107,16 @@ pub fn proposed(coming: Forecast, plan: Plan, prices: Price?) -> Text {
   proved require is_plan_for(coming, plan)
 
   var rows: List<List<Text>> = [["date", "loads", "liters", "least room"]]
+  has_parts = plan.parts.any(part => part > 0)
+  if has_parts { rows[0].push("part load") }
   if prices is not none { rows[0].push("euros") }
   for day, date in coming.dates {
     order = order_on(coming, plan, day) else continue
     var cells = row(with_weekday(date), [order.loads, order.liters, order.room])
+    if has_parts {
+      cells.push(if order.part > 0 { order.part.with_commas() } else { "-" })
+    }
+
     if prices is some(asked) { cells.push(euros(cost_on(coming, plan, day, asked))) }
     rows.push(cells)
   }
@@ -132,15 +138,15 @@ data Bill { loads: Int = 0, liters: Int = 0, cost: Euros = 0 }
 fn bill(coming: Forecast, plan: Plan, prices: Price) -> Bill {
   proved require is_plan_for(coming, plan)
   claim result.loads == plan.loads.sum()
-  claim result.liters
-    == range_list(0, plan.loads.size).sum(day => plan.loads[day] * coming.outlook.load)
+  claim result.liters == range_list(0, plan.loads.size)
+    .sum(day => schedule.liters_in(plan.loads[day], plan.parts[day], coming.outlook.load))
   claim result.cost.units
     == range_list(0, plan.loads.size).sum(day => cents_on(coming, plan, day, prices))
 
   var all = Bill {}
   for day, loads in plan.loads {
     all.loads += loads
-    all.liters += loads * coming.outlook.load
+    all.liters += plan.liters_on(day, coming.outlook.load)
     all.cost += cost_on(coming, plan, day, prices)
   }
 
@@ -150,18 +156,22 @@ fn bill(coming: Forecast, plan: Plan, prices: Price) -> Bill {
 fn cost_on(coming: Forecast, plan: Plan, day: Int, prices: Price) -> Euros {
   claim result.units == cents_on(coming, plan, day, prices)
 
-  prices.of_load(coming.outlook.load) * plan.loads[day]
+  whole = prices.of_load(coming.outlook.load) * plan.whole_loads(day)
+  if plan.parts[day] > 0 { whole + prices.of_load(plan.parts[day]) } else { whole }
 }
 
 spec fn cents_on(coming: Forecast, plan: Plan, day: Int, prices: Price) -> Int {
-  (plan.loads.get(day) else 0) * prices.cents_for(coming.outlook.load)
+  count = Int(plan.loads.get(day) else 0)
+  part = plan.parts.get(day) else 0
+  whole = prices.cents_for(coming.outlook.load)
+  if part == 0 { count * whole } else { (count - 1) * whole + prices.cents_for(part) }
 }
 
-data Order { loads: Int, liters: Int, room: Int }
+data Order { loads: Int, liters: Int, room: Int, part: Int }
 
 fn order_on(coming: Forecast, plan: Plan, day: Int) -> Order? {
   proved require is_plan_for(coming, plan)
-  claim (result?.loads else 0) == plan.loads[day]
+  claim (result?.loads else 0) == plan.loads[day] and (result?.part else 0) == plan.parts[day]
 
   // The owner is told to order just the water that was replayed, and the room shown holds it along
   // with that day's arranged deliveries.
@@ -181,7 +191,12 @@ fn order_on(coming: Forecast, plan: Plan, day: Int) -> Order? {
 
   loads = plan.loads[day]
   if loads == 0 { return none }
-  Order { loads, liters: loads * coming.outlook.load, room: least_room(coming, plan, day) }
+  Order {
+    loads,
+    liters: plan.liters_on(day, coming.outlook.load),
+    room: least_room(coming, plan, day),
+    part: plan.parts[day],
+  }
 }
 
 // The room that's left for deliveries after that day's rain, in the year that has the least.

@@ -3,6 +3,7 @@ import json { Json }
 import time { Date }
 import ./price { Price }
 import ./shape { Centimeters, Shape }
+import ./sizes { PartLoads }
 import ./water { Liters }
 
 // The wettest day ever measured had 1,825 mm. That much on the largest roof still fits in Liters.
@@ -30,8 +31,12 @@ pub data Tanker {
   also_on: List<Date> = [],
   not_on: List<Date> = [],
   notice_days: Size = 1,
+  part_loads: PartLoads? = none,
   price: Price? = none,
-} where load_liters > 0, "load_liters must be more than 0"
+}
+  where load_liters > 0, "load_liters must be more than 0",
+    (part_loads?.least_liters else 0) <= load_liters, "least_liters must be from 1 to load_liters",
+    (part_loads?.step_liters else 0) <= load_liters, "step_liters must be from 1 to load_liters"
 
 // The water that this much rain puts in the tank.
 pub fn Setup.runoff(self, rain: Millimeters) -> Liters {

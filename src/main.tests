@@ -518,3 +518,44 @@ test "a part load shares its day with a whole one and an arranged one" with scen
     """
   with_october(house, ended => { expect ended.stdout.contains(table) and ended.exit_code == 0 })
 }
+
+test "one early part load is ordered, rather than two that keep the reserve as well"
+    with scenarios {
+  house = October {
+    reserve: 4000,
+    depth_cm: 110,
+    stays: ["2026-10-05,2026-10-17,4", "2026-10-17,2026-10-26,6"],
+    storms: ["2024-10-13,70"],
+    settings: [part_loads("4000", "2000"), price("40.0", "6.5")],
+  }
+
+  table = """
+    Deliveries to order
+      date            loads  liters  least room  part load  euros
+      Tue 2026-10-06      1   8,000       9,440      8,000  92.00
+      In all: 1 load, 8,000 L, 92.00 euros.
+    """
+  with_october(house, ended => { expect ended.stdout.contains(table) and ended.exit_code == 0 })
+}
+
+test "a part load isn't spent on the reserve if guests would then go without" with scenarios {
+  house = October {
+    reserve: 3000,
+    depth_cm: 30,
+    stays: ["2026-10-05,2026-10-17,3", "2026-10-17,2026-10-20,15"],
+    storms: ["2024-10-05,120", "2024-10-16,50"],
+    settings: [part_loads("4000", "2000")],
+  }
+
+  table = """
+    Deliveries to order
+      date            loads  liters  least room  part load
+      Tue 2026-10-13      1   6,000       7,720      6,000
+
+    Replays
+    """
+  with_october(house, ended => {
+    expect ended.stdout.contains(table) and ended.exit_code == 1
+    expect ended.stdout.contains("Mon 2026-10-19     300            0  2025\n")
+  })
+}

@@ -88,7 +88,8 @@ fn with_part_loads(outlook: Outlook, sold: PartLoads, whole: Plan, rival: Plan) 
   reserve = outlook.reserve
   allowed = min(whole.lack(), rival.lack())
   if whole.rank(reserve, allowed) == (allowed, 0) { return whole }
-  found = tidied(outlook, sold, part_loads.fullest(outlook, sold))
+  known = [whole.liters(outlook.load), rival.liters(outlook.load)]
+  found = tidied(outlook, sold, part_loads.searched(outlook, sold, known, allowed))
   best = if rival.rank(reserve, allowed) < found.rank(reserve, allowed) { rival } else { found }
   if best.rank(reserve, allowed) < whole.rank(reserve, allowed) { best } else { whole }
 }

@@ -334,17 +334,23 @@ fn expect_no_worse_for_part_loads(house: House, orders: [Int]) {
   if house.outcome(fullest) == (0, 0) { expect outcome == (0, 0) }
 }
 
+fn House.is_only_cut_for_room(self, orders: [Int]) -> Bool {
+  for day, amount in orders {
+    if amount % @load == 0 { continue }
+    var larger = copy orders
+    larger[day] = @amounts(day).first_where(next => next > amount) else panic("a whole one is next")
+    if @shortfalls(larger) is not none { return false }
+  }
+
+  true
+}
+
 fn expect_no_load_could_grow_or_wait(house: House, orders: [Int]) {
+  expect house.is_only_cut_for_room(orders)
   short = house.shortfalls(orders) else panic("a load doesn't fit")
   for day, amount in orders {
     expect house.amounts(day).has(amount)
     part = amount % house.load
-    if part > 0 {
-      var larger = copy orders
-      larger[day] = house.amounts(day).first_where(next => next > amount) else panic("it's cut")
-      expect house.shortfalls(larger) is none
-    }
-
     for size in [part, house.load].filter(it => 0 < it <= amount) {
       for later in day + 1..=orders.size {  // A load that's put off past the end is canceled.
         var other = copy orders
@@ -397,4 +403,46 @@ fn stormy_house(seed: u64) -> House {
 
 test "part loads keep to their rules in stormy weeks" (seed: u64) {
   for i in 0..5 { expect_rules_for_part_loads(stormy_house(seed +% u64(i))) }
+}
+
+// Tries every order from that day on. Returns the least shortfall and then the fewest loads, among
+// the schedules in which guests lack no more than is allowed.
+fn House.best(self, edit orders: List<Int>, from: Int, allowed: Int) -> (Int, Int)? {
+  (lack, shortfall) = try @outcome(orders)
+  var found = List<(Int, Int)>()
+  if lack <= allowed and @is_only_cut_for_room(orders) {
+    found.push((shortfall, orders.sum(amount => amount.ceil_div(@load))))
+  }
+
+  for day in from..orders.size {
+    for amount in @amounts(day)[1..] {
+      orders[day] = amount
+      if @best(edit orders, day + 1, allowed) is some(best) { found.push(best) }
+    }
+
+    orders[day] = 0
+  }
+
+  found.min()
+}
+
+// The search isn't exhaustive, so these seasons are fixed, and not drawn afresh for each run.
+test "with part loads, a short season gets the least shortfall, and then the fewest loads" {
+  var tried = 0
+  for seed in 0..150 {
+    var house = stormy_house(u64(seed))
+    house.sold.step_liters = 7 + seed % 9  // Finer steps would make too many schedules to try.
+    chosen = plan(house.outlook())
+    whole = plan(Outlook { ..house.outlook(), part_loads: none })
+    allowed = min(whole.lack(), plan(Outlook { ..house.outlook(), reserve: 0 }).lack())
+    var orders = List.filled(house.days.size, 0)
+    (shortfall, loads) = house.best(edit orders, 0, allowed) else panic("the plan is one")
+    expect chosen.shortfall(house.reserve) == shortfall
+    if chosen.liters(house.load) == whole.liters(house.load) { continue }
+
+    tried += 1
+    expect chosen.loads.sum(count => Int(count)) == loads
+  }
+
+  expect tried >= 75
 }

@@ -8,9 +8,9 @@ import ./water { Liters }
 const tries_per_tanker_day = 200  // from each start
 
 // Following one year through one day is 1 of work, and each day takes some more, whatever the
-// years. The limit comes to a second or two. It's a count and not a time, so that the same files
+// years. The limit comes to about a second. It's a count and not a time, so that the same files
 // give the same plan on any machine.
-const max_work = 2_000_000_000
+const max_work = 1_500_000_000
 const work_per_day = 30
 
 // Improves on these plans, and on the one that takes the most that fits on every tanker day. The

@@ -167,20 +167,20 @@ fn Plan.with_moved_load(self, outlook: Outlook, day: Int, allowed: Int) -> Plan?
   proved require is_sound(self, outlook)
   claim if result is some(changed) { is_sound(changed, outlook) }
 
-  fewer = @changed(outlook, day, @loads[day] - 1) else panic("less water still fits")
-  var best: Plan? = none, best_rank = @rank(outlook.reserve, allowed)
+  var best: Int? = none, best_rank = @rank(outlook.reserve, allowed)
+  (lack, short) = (@lack(), best_rank.1)
   (first, last) = reach(@loads, day)
   for other in first..=last {
-    if other == day or fewer.loads[other] == outlook.max_loads[other] { continue }
-    moved = fewer.changed(outlook, other, fewer.loads[other] + 1) else continue
-    rank = moved.rank(outlook.reserve, allowed)
+    if other == day or @loads[other] == outlook.max_loads[other] { continue }
+    effect = @preview(outlook, Move { size: outlook.load, from: day, to: other }) else continue
+    rank = (max(lack + effect.lack, allowed), short + effect.shortfall)
     if rank < best_rank {
       best_rank = rank
-      best = moved
+      best = other
     }
   }
 
-  best
+  @after(outlook, Move { size: outlook.load, from: day, to: try best })
 }
 
 // The first and last days to which a load may move: those of the second order before it and the
@@ -258,15 +258,14 @@ fn Plan.with_later_load(self, outlook: Outlook, day: Int, size: Liters) -> Plan?
   proved require is_sound(self, outlook)
   claim if result is some(changed) { is_sound(changed, outlook) }
 
-  part = if size < outlook.load { size } else { 0 }
-  fewer =
-    @changed(outlook, day, @loads[day] - 1, @parts[day] - part) else panic("less water still fits")
-  days = List.filled_by(@loads.size, i => i)
-  needed_on = days.first_where(i => @improves_on(fewer, i, outlook.reserve)) else return fewer
+  cancel = Move { size, from: day, to: none }
+  without = @preview(outlook, cancel) else panic("less water still fits")
+  needed_on = without.first_shorter else return @after(outlook, cancel)
   for later in reverse day + 1..needed_on + 1 {
-    if @loads[later] == outlook.max_loads[later] or (part > 0 and @parts[later] > 0) { continue }
-    moved = fewer.changed(outlook, later, @loads[later] + 1, @parts[later] + part) else continue
-    return moved
+    if @loads[later] == outlook.max_loads[later] { continue }
+    if size < outlook.load and @parts[later] > 0 { continue }
+    move = Move { ..cancel, to: later }
+    if @preview(outlook, move) is not none { return @after(outlook, move) }
   }
 
   none
@@ -303,7 +302,7 @@ fn without_loads(outlook: Outlook) -> Plan {
   with_loads(outlook, List.filled(days, u8(0)), List.filled(days, Liters(0)))
 }
 
-// Makes a plan of what part_loads.stet proposes. Nothing there is proved, so it's all checked here.
+// Makes a plan of what a search proposes. The searches aren't proved, so it's all checked here.
 fn with_liters(outlook: Outlook, liters: [Liters]) -> Plan {
   require liters.size == outlook.max_loads.size
   claim is_sound(result, outlook)
@@ -320,23 +319,71 @@ fn with_liters(outlook: Outlook, liters: [Liters]) -> Plan {
 }
 
 // Returns the plan with this many loads on that day, of which one may be a part load. It's none if
-// the tanker can't bring them or any of the plan's deliveries would no longer fit. The searches
-// here change a plan only through this.
+// the tanker can't bring them or any of the plan's deliveries would no longer fit.
 fn Plan.changed(self, outlook: Outlook, day: Int, count: u8, part: Liters = 0) -> Plan? {
   proved require keeps_to_tanker(@loads, @parts, outlook)
   claim if result is some(changed) { is_sound(changed, outlook) }
 
   if not outlook.offers(day, count, part) { return none }
 
-  // Most loads that don't fit fail on their own day, and it takes no replay to see that.
+  // It takes no replay to see that a load doesn't fit, and most fail on their own day.
   added = ordered(count, part, outlook.load) - @liters_on(day, outlook.load)
-  if added > 0 and added > @room_left(day, outlook.tank.capacity) { return none }
+  if added > 0 {
+    if added > @room_left(day, outlook.tank.capacity) { return none }
+    if @preview(outlook, Move { size: added, from: none, to: day }) is none { return none }
+  }
 
   var loads = copy @loads, parts = copy @parts
   loads[day] = count
   parts[day] = part
   trial = with_loads(outlook, loads, parts)
   if trial.fits(outlook.tank.capacity) { trial } else { none }
+}
+
+// Takes a load from one day to another. With no `from` it's a new load, and with no `to` it's
+// canceled.
+data Move { size: Liters, from: Int?, to: Int? }
+
+// What a move would add to the lack and the shortfall, and the first day that it would leave
+// shorter.
+data Effect { lack: Int = 0, shortfall: Int = 0, first_shorter: Int? = none }
+
+// Returns none if a delivery would no longer fit. This is far quicker than making the move, since
+// it only follows each year until its level is back where it was.
+fn Plan.preview(self, outlook: Outlook, move: Move) -> Effect? {
+  moved_days = [move.from, move.to].filter_map(it => it)
+  (some(first), some(last)) = (moved_days.min(), moved_days.max()) else return Effect {}
+  var effect = Effect {}
+  for year, replay in @replays {
+    flows = outlook.years[year]
+    var tank = Tank { ..outlook.tank, level: replay.days[first].start }
+    for i in first..replay.days.size {
+      before = replay.days[i]
+      if i > last and tank.level == before.start { break }
+      delivered = before.delivered + move.size * (Int(move.to == i) - Int(move.from == i))
+      day = water.pass_day(tank, Flows { ..flows[i], delivered })
+      if day.overflow > 0 and delivered > flows[i].delivered { return none }
+
+      added = shortfall(day, outlook.reserve) - shortfall(before, outlook.reserve)
+      if added > 0 { effect.first_shorter = min(effect.first_shorter else i, i) }
+      effect.shortfall += added
+      effect.lack += day.unmet - before.unmet
+      tank.level = day.end
+    }
+  }
+
+  effect
+}
+
+// Makes a move that's known to fit.
+fn Plan.after(self, outlook: Outlook, move: Move) -> Plan {
+  proved require is_sound(self, outlook)
+  claim is_sound(result, outlook)
+
+  var liters = @liters(outlook.load)
+  if move.from is some(day) { liters[day] -= move.size }
+  if move.to is some(day) { liters[day] += move.size }
+  with_liters(outlook, liters)
 }
 
 fn Outlook.offers(self, day: Int, count: u8, part: Liters) -> Bool {

@@ -446,3 +446,27 @@ test "with part loads, a short season gets the least shortfall, and then the few
 
   expect tried >= 75
 }
+
+test "a move's preview agrees with replaying all of it" (seed: u64) {
+  house = stormy_house(seed)
+  outlook = house.outlook()
+  start = stocked_up(outlook)
+  orders = start.liters(house.load).map(liters => Int(liters))
+  short = house.shortfalls(orders) else panic("a load doesn't fit")
+  days: List<Int?> = [none, 1, 8, 15, 22, 29, 36]
+  for from in days {
+    for to in days {
+      var other = copy orders
+      if from is some(day) { other[day] -= 15 }
+      if other.any(liters => liters < 0) { continue }
+      if to is some(day) { other[day] += 15 }
+
+      effect = start.preview(outlook, Move { size: 15, from, to })
+      expect effect.map(it => (start.lack() + it.lack, short.sum() + it.shortfall))
+        == house.outcome(other)
+      after = house.shortfalls(other) else continue
+      expect effect?.first_shorter
+        == List.filled_by(short.size, i => i).find_where(i => after[i] > short[i])
+    }
+  }
+}

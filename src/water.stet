@@ -22,7 +22,7 @@ pub data Day {
 
 // All of the day's water arrives before any leaves. That's the worst order for a delivery's room
 // and for the evening's level, so a plan doesn't depend on the hour at which things happen.
-fn pass_day(tank: Tank, flows: Flows) -> Day {
+pub fn pass_day(tank: Tank, flows: Flows) -> Day {
   claim follows(result, tank.capacity, flows) and result.start == tank.level
 
   offered = tank.level + flows.rain + flows.delivered

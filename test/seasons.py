@@ -11,6 +11,7 @@ import subprocess
 from collections import Counter, namedtuple
 from copy import copy
 from datetime import date, timedelta
+from decimal import ROUND_HALF_UP, Decimal
 from pathlib import Path
 
 DAY = timedelta(1)
@@ -21,7 +22,7 @@ WEEKDAYS = ["mon", "tue", "wed", "thu", "fri", "sat", "sun"]
 Evening = namedtuple("Evening", "year room level unmet")
 
 # How many houses met each of the rarer cases, so that none goes untried.
-reached = Counter(three_loads=0, shared_day=0, warning=0, guests_lack=0)
+reached = Counter(three_loads=0, shared_day=0, warning=0, guests_lack=0, mixed_day=0)
 
 
 def days(first, end):
@@ -41,6 +42,7 @@ class House:
         self.weekdays = rng.sample(WEEKDAYS, rng.randint(1, 3))
         self.loads_per_day = rng.randint(1, 2)
         self.notice_days, self.also_on, self.not_on = 1, [], []
+        self.settings = {}
         self.rain = {
             day: rng.randrange(30) if not 5 <= day.month <= 9 and rng.random() < 0.1 else 0
             for day in days(date(2026 - rain_years, 1, 1), self.today)
@@ -76,6 +78,31 @@ class House:
             self.deliveries.append((day, 25_000 if rng.random() < 0.03 else rng.randint(1, 900)))
         return self
 
+    def sell_part_loads(self, seed, step=None):
+        """Gives its tanker part loads and a price."""
+        rng = random.Random(seed)
+        self.settings = {
+            "part_loads": {
+                "least_liters": self.load // rng.choice([2, 4, 8]),
+                "step_liters": step or rng.choice([1, 100, 500]),
+            },
+            "price": {
+                "euros_per_load": rng.randrange(10_000) / 100,
+                "euros_per_m3": rng.randrange(1000) / 100,
+            },
+        }
+        return self
+
+    def sells(self, liters):
+        sold = self.settings.get("part_loads")
+        parts = range(sold["least_liters"], self.load, sold["step_liters"]) if sold else []
+        return liters == self.load or liters in parts
+
+    def cost(self, liters):
+        price = {field: Decimal(str(euros)) for field, euros in self.settings["price"].items()}
+        exact = price["euros_per_load"] + price["euros_per_m3"] * liters / 1000
+        return exact.quantize(Decimal("0.01"), ROUND_HALF_UP)
+
     def rain_on(self, day, back):
         return self.rain[day] if day < self.today else self.rain_on(day - back, back)
 
@@ -101,6 +128,7 @@ class House:
                 "notice_days": self.notice_days,
                 "also_on": self.also_on,
                 "not_on": self.not_on,
+                **self.settings,
             },
         }
         Path("cistern.json").write_text(json.dumps(setup, default=str))
@@ -114,12 +142,17 @@ class House:
 
 
 def check(house):
-    """Checks the house's report, and that its reserve costs the guests nothing."""
+    """Checks the house's report, and that its reserve and part loads cost the guests nothing."""
     code, lack = check_report(house)
     unreserved = copy(house)
     unreserved.reserve = 0
     _, allowed = check_report(unreserved)
     assert lack <= allowed, f"guests lack {lack} L, but only {allowed} L with no reserve"
+    if house.settings:
+        whole = copy(house)
+        whole.settings = {}
+        _, allowed = check_report(whole)
+        assert lack <= allowed, f"guests lack {lack} L, but only {allowed} L with whole loads"
     return code
 
 
@@ -134,13 +167,7 @@ def check_report(house):
     assert abs(per_guest - PER_GUEST) <= 5 and abs(loss - LOSS) <= 30, report
     assert "No measured period suggests a leak." in report, report
 
-    orders, shown_room = {}, {}
-    for _, day, count, liters, room in table(report, "Deliveries to order"):
-        day = date.fromisoformat(day)
-        assert 0 < int(count) <= house.free_loads(day), report
-        assert int(liters) == int(count) * house.load, report
-        orders[day], shown_room[day] = int(liters), int(room)
-
+    orders, shown_room = check_orders(house, report)
     arranged = {day: sum(house.arranged(day)) for day in house.dates}
     rows, evenings = [], {day: [] for day in house.dates}
     for year in range(min(house.rain).year, house.today.year):
@@ -186,8 +213,35 @@ def check_report(house):
         shared_day=any(arranged[day] for day in orders),
         warning="MAY NOT FIT" in report,
         guests_lack=any(row[3] != "0" for row in low),
+        mixed_day=any(liters > house.load and liters % house.load for liters in orders.values()),
     )
     return ended.returncode, sum(it.unmet for day in house.dates for it in evenings[day])
+
+
+def check_orders(house, report):
+    """Checks the loads and their cost, and returns each order's liters and least room by date."""
+    rows = table(report, "Deliveries to order")
+    total = rows.pop() if rows and house.settings else None
+    has_parts = any(int(row[3]) % house.load for row in rows)
+    orders, shown_room, all_loads = {}, {}, []
+    for _, day, count, liters, room, *rest in rows:
+        day = date.fromisoformat(day)
+        assert 0 < int(count) <= house.free_loads(day), report
+        loads = [house.load] * (int(count) - 1)
+        loads.append(int(liters) - sum(loads))
+        assert house.sells(loads[-1]), report
+
+        expected = ["-" if loads[-1] == house.load else str(loads[-1])] if has_parts else []
+        if house.settings:
+            expected.append(str(sum(map(house.cost, loads))))
+        assert rest == expected, report
+        orders[day], shown_room[day] = int(liters), int(room)
+        all_loads += loads
+
+    if total:
+        figures = [len(all_loads), sum(all_loads), sum(map(house.cost, all_loads))]
+        assert total[2::2] == list(map(str, figures)), report
+    return orders, shown_room
 
 
 def arranged_line(day, liters, room):
@@ -222,6 +276,10 @@ assert codes == {0, 1}, "the houses should include both safe and short seasons"
 for seed in range(10, 30):
     house = House(seed, rain_years=8, logged_days=700, reading_every=7, planned_days=150)
     check(house.complicate(seed))
+
+for seed in range(30, 36):
+    house = House(seed, rain_years=8, logged_days=700, reading_every=7, planned_days=150)
+    check((house.complicate(seed) if seed % 2 else house).sell_part_loads(seed))
 assert all(reached.values()), reached
 
 # In these, looking only for the least shortfall would cost the guests water.
@@ -231,3 +289,7 @@ check(House(17, rain_years=100, logged_days=700, reading_every=7, planned_days=7
 
 # Far more than any owner has: a century of rain, 30 years of daily readings and a two-year plan.
 check(House(0, rain_years=100, logged_days=11_000, reading_every=1, planned_days=730))
+
+# The finest part loads, where whole ones have to be moved for the guests too.
+house = House(17, rain_years=100, logged_days=700, reading_every=7, planned_days=730)
+check(house.sell_part_loads(17, step=1))

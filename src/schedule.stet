@@ -318,16 +318,16 @@ fn with_liters(outlook: Outlook, liters: [Liters]) -> Plan {
   made
 }
 
-// Returns the plan with this many loads on that day, of which one may be a part load. It's none if
-// the tanker can't bring them or any of the plan's deliveries would no longer fit.
-fn Plan.changed(self, outlook: Outlook, day: Int, count: u8, part: Liters = 0) -> Plan? {
+// Returns the plan with this many whole loads on that day, or none if the tanker can't bring them
+// or any of the plan's deliveries would no longer fit.
+fn Plan.changed(self, outlook: Outlook, day: Int, count: u8) -> Plan? {
   proved require keeps_to_tanker(@loads, @parts, outlook)
   claim if result is some(changed) { is_sound(changed, outlook) }
 
-  if not outlook.offers(day, count, part) { return none }
+  if count > outlook.max_loads[day] { return none }
 
   // It takes no replay to see that a load doesn't fit, and most fail on their own day.
-  added = ordered(count, part, outlook.load) - @liters_on(day, outlook.load)
+  added = Int(count) * outlook.load - @liters_on(day, outlook.load)
   if added > 0 {
     if added > @room_left(day, outlook.tank.capacity) { return none }
     if @preview(outlook, Move { size: added, from: none, to: day }) is none { return none }
@@ -335,7 +335,7 @@ fn Plan.changed(self, outlook: Outlook, day: Int, count: u8, part: Liters = 0) -
 
   var loads = copy @loads, parts = copy @parts
   loads[day] = count
-  parts[day] = part
+  parts[day] = 0
   trial = with_loads(outlook, loads, parts)
   if trial.fits(outlook.tank.capacity) { trial } else { none }
 }

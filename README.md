@@ -41,6 +41,17 @@ If no schedule keeps the reserve, the guests come first: they never lack more wa
 with a reserve of 0. So a load may be held back for them, even though the tank then spends longer
 below the reserve.
 
+If the tanker sells part loads, a load may be cut where a whole one has no room. The plan of whole
+loads stays unless that leaves guests with more water or the tank less short. If it has a price, the
+orders have their cost. Deliveries that you've already arranged aren't priced or counted.
+
+    Deliveries to order
+      date            loads  liters  least room  part load   euros
+      Tue 2026-10-06      2   9,690      14,690      3,690  133.99
+      In all: 2 loads, 9,690 L, 133.99 euros.
+
+"Loads" and "liters" include the part load, so that order is for 6,000 L and 3,690 L.
+
 ## Your files
 Put these five in a folder. Dates are written as 2026-05-04, rows may be in any order, and other
 columns are ignored. A file that's separated by semicolons has decimal commas. Write numbers without
@@ -62,6 +73,8 @@ cistern.json describes the house:
 | reserve_liters | The least that should be left each evening. |
 | dipstick_error_cm | How far off a reading may be (1). |
 | tanker | `load_liters` and `weekdays`, such as `["tue", "fri"]`. Optionally `loads_per_day` (1), `notice_days` (1), and lists of dates `also_on` and `not_on`. |
+| tanker.part_loads | Optional. With `{"least_liters": 2500, "step_liters": 1000}`, one load a day may be 2,500 L, 3,500 L and so on, below a whole load. Both are whole numbers from 1 to `load_liters`. |
+| tanker.price | Optional, as in `{"euros_per_load": 35.5, "euros_per_m3": 6.5}`. Both are in whole cents, from 0 to 100,000 euros. Prices never change the plan. |
 
 ## What's proved
 The proofs start from the files as they were read, the tank's liters and the estimated rates. They
@@ -76,23 +89,35 @@ plan, but don't show that a run will make one: indexes and overflow are partly c
   already recorded (src/forecast.stet).
 - Loads are only proposed on the tanker's days, with its notice counted from today, and never more
   than it has left after the arranged ones (src/setup.stet, src/forecast.stet).
-- Every ordered liter is replayed, and each proposed delivery fits in every replayed year, on top of
-  that day's rain and arranged deliveries (src/schedule.stet).
+- Every ordered liter is replayed. Each proposed load is a size that the tanker sells, with at most
+  one part load a day, and fits in every replayed year, on top of that day's rain and arranged
+  deliveries. The searches aren't proved: the days, sizes and fit that they propose are checked on
+  every run, by code that is (src/schedule.stet).
 - Whatever the reserve, guests lack no more water, added up over days and replayed years, than in
   the plan that the search makes if it's given a reserve of 0, and all else the same
   (src/schedule.stet).
+- Allowing part loads never leaves guests lacking more water, added up in that way, than the plan
+  that the search makes with whole loads alone (src/schedule.stet).
 - A plan's low days are just those that end below the reserve, or leave guests without, in some
   replay. Each has the worst year's "lowest" and "guests lack", and just the replays that are low
   (src/schedule.stet, src/report.stet).
 - An order has the liters that were replayed. "Least room" is the most that could go in after that
   day's rain and spill in no year, and an amount gets the warning just when it's more than that
   (src/report.stet).
+- Each proposed load costs the price per load plus its water, rounded to the cent, half up. A day's
+  cost and the total are exactly the sums of those, and the total's loads and liters are just the
+  proposed ones (src/price.stet, src/report.stet).
 
 ## What's only tested
 - That a plan orders water when it's needed, and no sooner, and stays as near the reserve as the
   guests' needs allow. The search isn't exhaustive, so where room is tight it can name low days, or
   a lack of water, that some other schedule would avoid.
-- That changing the reserve in cistern.json changes nothing else that the search is given.
+- That the plan of whole loads stays unless part loads do better, that a load is only cut for lack
+  of room, and that no day is low if taking the most that fits on every tanker day would avoid it.
+  The search for the fewest loads isn't exhaustive either, and tries less for a long plan with many
+  years of rain.
+- That changing the reserve or part loads in cistern.json changes nothing else that the search is
+  given.
 - The estimate, which src/regression.py makes with `statistics.linear_regression` and `median`. It
   runs in a sandbox, and its answer is checked for range on every run. That one leak or misreading
   isn't blamed on the guests is tested on generated logs, read daily or weekly. It can fail if few
@@ -100,6 +125,7 @@ plan, but don't show that a run will make one: indexes and overflow are partly c
   than the guests' use ordinarily varies by.
 - Finding leaks, the tank's geometry, reading the files, looking up a date's rain and deliveries,
   choosing and naming the past years, and matching dates to their rain.
-- Passing today's date and the rates to the forecast, printing each figure in its row, and the exit
-  code. test/seasons.py works out the built program's replays, least room, warnings and low days
-  again, and checks its orders, for 45 made-up houses, each with its reserve and with none.
+- Passing today's date and the rates to the forecast and the price to the report, printing each
+  figure in its row, and the exit code. test/seasons.py works out the built program's replays, least
+  room, warnings, low days and costs again, and checks its orders, for 52 made-up houses, each with
+  its reserve and with none. Seven have part loads and a price.

@@ -1,11 +1,13 @@
 # Notes
 
 ## Open questions
-None.
+- `--m3` rounds "ordinarily" to the nearest tenth, and the ticket doesn't say when it shouldn't. Is
+  it right that a row must still add up, as in rule 1? That's assumed, so an amount may be shown at
+  its farther tenth.
 
 ## Rules that must always hold
 1. In every replay, the starting water plus the inflow equals use, loss, overflow and the remaining
-   water, to the liter.
+   water, to the liter. With `--m3`, each row adds up as it's shown, too.
 2. The tank never holds less than nothing or more than it can, and guests only go without when it's
    empty.
 3. A proposed delivery fits in the tank in every replayed year.
@@ -18,6 +20,8 @@ None.
    shorter.
 9. Allowing part loads never leaves guests lacking more water, in all, than whole loads alone.
 10. The total is exactly what the proposed loads cost, to the cent.
+11. `--m3` changes only the table of replays and its heading, and never the plan or the exit code.
+12. Every amount in that table is less than 100 L from the exact one.
 
 ## Other rules
 - Each day, rain comes first, then the tanker, then the loss, and then the guests' use. A day is low
@@ -51,15 +55,19 @@ None.
   move one to a day that has another.
 - The plan of whole loads stays unless part loads give less lack or less shortfall. If guests lack
   the same, the shortfall is no greater. Within that and rules 7 and 9, the search looks for the
-  least shortfall, and then the fewest loads.
+  least shortfall, and then the fewest loads, whatever they cost.
 - With part loads, if taking the most that fits on every tanker day would leave no low day, the plan
   has none.
 - A load is only cut for lack of room: no part load could be the next size up, with every proposed
   load still fitting. After the largest part load comes a whole one.
 - A load costs `euros_per_load` plus its water, and each is rounded to the cent, half up. Arranged
   deliveries aren't priced or counted in the total. Prices never change the plan.
-- A missing or bad field in `part_loads` or `price` is refused by name. A `null` in place of either
-  setting is the same as leaving it out.
+- A missing or bad field in `part_loads` or `price` is refused by name, and so is a price in quotes.
+  A `null` in place of either setting is the same as leaving it out.
+- With `--m3`, amounts go to the nearest tenth, with halves going up. If a row then wouldn't add up,
+  as few as possible are rounded the other way. Rain, overflow and remaining go first, since they
+  vary by year, then use and loss, and last start and tanker. Within each group it's the amount
+  nearest to a half, and the rightmost of a tie.
 - A load fits to the liter, with no margin. "Least room" shows how close it is.
 - Within rule 7, the search looks for the least shortfall, added up over days and years, and doesn't
   always find it. A liter that guests lack counts the same there as a liter below the reserve for a

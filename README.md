@@ -52,6 +52,9 @@ orders have their cost. Deliveries that you've already arranged aren't priced or
 
 "Loads" and "liters" include the part load, so that order is for 6,000 L and 3,690 L.
 
+Shortfall counts before the number of trips, whatever they cost. So where the reserve can't be kept,
+a small `least_liters` can mean many trips. To try for fewer, raise it.
+
 ## Your files
 Put these five in a folder. Dates are written as 2026-05-04, rows may be in any order, and other
 columns are ignored. A file that's separated by semicolons has decimal commas. Write numbers without

@@ -24,6 +24,7 @@ data Options {
   today: Date?,       // plan as if it were this date
   until: Date?,       // plan to this date, instead of the last booked night
   leak_mended: Bool,  // don't assume that the latest leak goes on
+  m3: Bool,           // show the replays in cubic meters
 }
 
 Options is cli.Cli {
@@ -62,7 +63,7 @@ fn run(options: Options) -> u8 {
     report.assumptions(coming, leak),
     report.booked(coming, plan),
     report.proposed(coming, plan, house.tanker.price),
-    report.replays(coming, plan),
+    report.replays(coming, plan, if options.m3 { :m3 } else { :liters }),
     report.low_days(coming, plan),
   ]
   io.write_stdout(sections.filter(text => not text.is_empty()).join("\n"))

@@ -6,6 +6,7 @@ import ./forecast { Forecast }
 import ./leaks { Finding }
 import ./periods { History }
 import ./price { Euros, Price }
+import ./rounding
 import ./schedule { Plan }
 import ./usage { Usage }
 import ./water { Liters }
@@ -219,7 +220,9 @@ spec fn fits_every_year(coming: Forecast, plan: Plan, day: Int, amount: Int) -> 
   }
 }
 
-pub fn replays(coming: Forecast, plan: Plan) -> Text {
+pub type Unit = liters | m3
+
+pub fn replays(coming: Forecast, plan: Plan, unit: Unit) -> Text {
   proved require is_plan_for(coming, plan)
 
   var rows: List<List<Text>> = [
@@ -228,10 +231,14 @@ pub fn replays(coming: Forecast, plan: Plan) -> Text {
   for i, replay in plan.replays {
     all = replay.totals
     amounts = [all.start, all.rain, all.delivered, all.used, all.lost, all.overflow, all.remaining]
-    rows.push(row("{coming.years[i]}", amounts))
+    year = "{coming.years[i]}"
+    rows.push(match unit {
+      :liters => row(year, amounts)
+      :m3 => [year] + rounding.to_tenths(amounts).map(cubic_meters)
+    })
   }
 
-  section("Replays with those deliveries, in liters", aligned(rows))
+  section("Replays with those deliveries, in {unit.name}", aligned(rows))
 }
 
 pub fn low_days(coming: Forecast, plan: Plan) -> Text {
@@ -297,5 +304,11 @@ fn section(title: Str, lines: [Text]) -> Text {
 }
 
 fn liters(amount: Int) -> Text { "{amount.with_commas()} L" }
+
+type CubicMeters = Decimal(1)
+
+fn cubic_meters(amount: Int) -> Text {
+  CubicMeters.units(amount / rounding.tenth).text().with_commas()
+}
 
 fn euros(amount: Euros) -> Text { amount.text().with_commas() }

@@ -5,7 +5,7 @@ import arrays
 // Liters of start, rain and tanker, and then of use, loss, overflow and remaining.
 pub type Row = [Int; 7]
 
-const tenth = 100  // of a cubic meter, in liters
+pub const tenth = 100  // of a cubic meter, in liters
 
 // Which columns give way first. Rain, overflow and remaining vary by year anyway. Use and loss only
 // vary if the tank runs dry, and start and tanker never do, so those should look alike in each row.

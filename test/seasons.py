@@ -22,7 +22,7 @@ WEEKDAYS = ["mon", "tue", "wed", "thu", "fri", "sat", "sun"]
 Evening = namedtuple("Evening", "year room level unmet")
 
 # How many houses met each of the rarer cases, so that none goes untried.
-reached = Counter(three_loads=0, shared_day=0, warning=0, guests_lack=0, mixed_day=0)
+reached = Counter(three_loads=0, shared_day=0, warning=0, guests_lack=0, mixed_day=0, far_tenth=0)
 
 
 def days(first, end):
@@ -143,7 +143,7 @@ class House:
 
 def check(house):
     """Checks the house's report, and that its reserve and part loads cost the guests nothing."""
-    code, lack = check_report(house)
+    code, lack = check_report(house, also_in_m3=True)
     unreserved = copy(house)
     unreserved.reserve = 0
     _, allowed = check_report(unreserved)
@@ -156,7 +156,7 @@ def check(house):
     return code
 
 
-def check_report(house):
+def check_report(house, also_in_m3=False):
     """Returns the exit code, and the liters that guests lack over all days and years."""
     house.save()
     command = [os.environ["PROGRAM"], ".", f"--today={house.today}", f"--until={house.dates[-1]}"]
@@ -197,6 +197,8 @@ def check_report(house):
     printed = [list(map(int, row)) for row in table(report, "Replays")]
     assert printed == rows, report
     assert all(sum(row[1:4]) == sum(row[4:]) for row in printed), report
+    if also_in_m3:
+        check_m3(ended, rows)
 
     least_room = {day: min(it.room for it in evenings[day]) for day in house.dates}
     assert shown_room == {day: least_room[day] for day in orders}, report
@@ -216,6 +218,28 @@ def check_report(house):
         mixed_day=any(liters > house.load and liters % house.load for liters in orders.values()),
     )
     return ended.returncode, sum(it.unmet for day in house.dates for it in evenings[day])
+
+
+def check_m3(in_liters, rows):
+    """Runs that command again with --m3, which should only round these exact rows."""
+    ended = subprocess.run(in_liters.args + ["--m3"], stdout=subprocess.PIPE, text=True)
+    report = ended.stdout
+    before, after = ("\n".join(section(run.stdout, "Replays")) for run in (in_liters, ended))
+    assert report == in_liters.stdout.replace(before, after), report
+    assert ended.returncode == in_liters.returncode, report
+
+    printed = table(report, "Replays with those deliveries, in m3")
+    for (label, *cells), (year, *exact) in zip(printed, rows, strict=True):
+        assert label == str(year), report
+        assert all(re.fullmatch(r"\d{1,3}(,\d{3})*\.\d", cell) for cell in cells), report
+        shown = [1000 * Decimal(cell.replace(",", "")) for cell in cells]
+        assert all(abs(a - b) < 100 for a, b in zip(shown, exact, strict=True)), report
+        assert sum(shown[:3]) == sum(shown[3:]), report
+
+        nearest = [(liters + 50) // 100 * 100 for liters in exact]
+        moved = sum(a != b for a, b in zip(shown, nearest))
+        assert 100 * moved == abs(sum(nearest[:3]) - sum(nearest[3:])), report
+        reached.update(far_tenth=moved > 0)
 
 
 def check_orders(house, report):

@@ -13,14 +13,15 @@ const turn: [Int; 7] = [2, 0, 2, 1, 1, 0, 0]
 
 // Each amount goes to the nearest tenth, but for the fewest that must go the other way to add up.
 pub fn to_tenths(exact: Row) -> Row {
-  proved require surplus(exact) == 0
-  claim result[0] + result[1] + result[2] == result[3] + result[4] + result[5] + result[6]
+  proved require adds_up(exact)
+  claim adds_up(result)
   claim every i in 0..7 { result[i] % 100 == 0 and -100 < result[i] - exact[i] < 100 }
-  claim if surplus(all_nearest(exact)) == 0 { result == all_nearest(exact) }
+  claim if adds_up(all_nearest(exact)) { result == all_nearest(exact) }
   claim terminates
 
   var shown = all_nearest(exact)
   while surplus(shown) != 0 {
+    invariant surplus(shown) % tenth == 0
     decreases surplus(shown).abs()
 
     column = next_to_give_way(exact, shown) else panic("only rounding can leave a surplus")
@@ -28,6 +29,10 @@ pub fn to_tenths(exact: Row) -> Row {
   }
 
   shown
+}
+
+spec fn adds_up(row: Row) -> Bool {
+  row[0] + row[1] + row[2] == row[3] + row[4] + row[5] + row[6]
 }
 
 fn all_nearest(exact: Row) -> Row {
@@ -39,7 +44,7 @@ fn all_nearest(exact: Row) -> Row {
 
 // Chooses among the columns whose rounding added to the row's error.
 fn next_to_give_way(exact: Row, shown: Row) -> Int? {
-  claim if surplus(exact) == 0 and surplus(shown) != 0 { result is not none }
+  claim if adds_up(exact) and not adds_up(shown) { result is not none }
 
   [6, 5, 4, 3, 2, 1, 0]
     .filter(i => {

@@ -37,6 +37,19 @@ The plan runs from the last reading to the last booked night, or to `--until DAT
 unless you pass `--leak-mended`. The exit code is 1 if any day falls below the reserve, and 2 if no
 plan could be made.
 
+With `--m3`, which goes with any other option, the replays are in cubic meters. The rest of the
+report stays in liters.
+
+    tmp/main example --today 2026-05-04 --m3
+
+    Replays with those deliveries, in m3
+      rain of  start  rain  tanker    use  loss  overflow  remaining
+      2020      17.0   9.3   130.0  130.1   6.0       0.0       20.2
+      2021      17.0   0.7   130.0  130.1   6.0       0.0       11.6
+
+Amounts go to the nearest tenth, with halves going up. If a row then wouldn't add up, as few as
+possible are rounded the other way, as 9,353 L and 11,546 L are here.
+
 If no schedule keeps the reserve, the guests come first: they never lack more water than they would
 with a reserve of 0. So a load may be held back for them, even though the tank then spends longer
 below the reserve.
@@ -110,6 +123,8 @@ plan, but don't show that a run will make one: indexes and overflow are partly c
 - Each proposed load costs the price per load plus its water, rounded to the cent, half up. A day's
   cost and the total are exactly the sums of those, and the total's loads and liters are just the
   proposed ones (src/price.stet, src/report.stet).
+- With `--m3`, each row of rounded amounts still adds up, and each amount is less than 100 L from
+  the exact one. If the nearest tenths add up, those are the amounts (src/rounding.stet).
 
 ## What's only tested
 - That a plan orders water when it's needed, and no sooner, and stays as near the reserve as the
@@ -121,6 +136,8 @@ plan, but don't show that a run will make one: indexes and overflow are partly c
   years of rain.
 - That changing the reserve or part loads in cistern.json changes nothing else that the search is
   given.
+- That `--m3` changes only the replays' table and its heading, and that it rounds as few amounts as
+  possible the other way.
 - The estimate, which src/regression.py makes with `statistics.linear_regression` and `median`. It
   runs in a sandbox, and its answer is checked for range on every run. That one leak or misreading
   isn't blamed on the guests is tested on generated logs, read daily or weekly. It can fail if few
@@ -131,4 +148,4 @@ plan, but don't show that a run will make one: indexes and overflow are partly c
 - Passing today's date and the rates to the forecast and the price to the report, printing each
   figure in its row, and the exit code. test/seasons.py works out the built program's replays, least
   room, warnings, low days and costs again, and checks its orders, for 52 made-up houses, each with
-  its reserve and with none. Seven have part loads and a price.
+  its reserve, with none and with `--m3`. Seven have part loads and a price.

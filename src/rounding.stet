@@ -1,7 +1,5 @@
 // Rounds a replay's totals to tenths of a cubic meter, so that they still add up.
 
-import arrays
-
 // Liters of start, rain and tanker, and then of use, loss, overflow and remaining.
 pub type Row = [Int; 7]
 
@@ -39,7 +37,9 @@ fn all_nearest(exact: Row) -> Row {
   // Halves go up.
   claim every i in 0..7 { result[i] % 100 == 0 and -50 < result[i] - exact[i] <= 50 }
 
-  arrays.map(exact, liters => (liters + tenth / 2).floor_div(tenth) * tenth)
+  var nearest = exact
+  for i in 0..7 { nearest[i] = (exact[i] + tenth / 2).floor_div(tenth) * tenth }
+  nearest
 }
 
 // Chooses among the columns whose rounding added to the row's error.

@@ -50,9 +50,9 @@ report stays in liters.
 Amounts go to the nearest tenth, with halves going up. If a row then wouldn't add up, as few as
 possible are rounded the other way, as 9,353 L and 11,546 L are here.
 
-If no schedule keeps the reserve, the guests come first: they never lack more water than they would
-with a reserve of 0. So a load may be held back for them, even though the tank then spends longer
-below the reserve.
+If no schedule keeps the reserve, the guests come first: over all the replayed years together, they
+never lack more water than they would with a reserve of 0. So a load may be held back for them, even
+though the tank then spends longer below the reserve.
 
 If the tanker sells part loads, a load may be cut where a whole one has no room. The plan of whole
 loads stays unless that leaves guests with more water or the tank less short. If it has a price, the
@@ -93,9 +93,12 @@ cistern.json describes the house:
 | tanker.price | Optional, as in `{"euros_per_load": 35.5, "euros_per_m3": 6.5}`. Both are in whole cents, from 0 to 100,000 euros. Prices never change the plan. |
 
 ## What's proved
-The proofs start from the files as they were read, the tank's liters and the estimated rates. They
-stop at the report's figures, before those are laid out as text. They cover every run that makes a
-plan, but don't show that a run will make one: indexes and overflow are partly checked as it runs.
+These rules hold whenever a run makes a plan. It isn't proved that a run will make one, or that the
+plan orders enough water: one that ordered nothing, and named its low days, would keep them all.
+
+The proofs take as given what was read from your files, the tank's liters, and the estimated use,
+loss and leak. If those are wrong, a load may not fit the real tank, or guests may go without. The
+proofs end at the report's figures, and printing those is only tested.
 
 - In every replay, the starting water plus rain and deliveries equals use, loss, overflow and the
   remaining water, to the liter, on each day and in total. The tank only overflows when it's full,
@@ -105,26 +108,25 @@ plan, but don't show that a run will make one: indexes and overflow are partly c
   already recorded (src/forecast.stet).
 - Loads are only proposed on the tanker's days, with its notice counted from today, and never more
   than it has left after the arranged ones (src/setup.stet, src/forecast.stet).
-- Every ordered liter is replayed. Each proposed load is a size that the tanker sells, with at most
-  one part load a day, and fits in every replayed year, on top of that day's rain and arranged
-  deliveries. The searches aren't proved: the days, sizes and fit that they propose are checked on
-  every run, by code that is (src/schedule.stet).
-- Whatever the reserve, guests lack no more water, added up over days and replayed years, than in
-  the plan that the search makes if it's given a reserve of 0, and all else the same
-  (src/schedule.stet).
-- Allowing part loads never leaves guests lacking more water, added up in that way, than the plan
-  that the search makes with whole loads alone (src/schedule.stet).
-- A plan's low days are just those that end below the reserve, or leave guests without, in some
-  replay. Each has the worst year's "lowest" and "guests lack", and just the replays that are low
-  (src/schedule.stet, src/report.stet).
-- An order has the liters that were replayed. "Least room" is the most that could go in after that
-  day's rain and spill in no year, and an amount gets the warning just when it's more than that
-  (src/report.stet).
+- Each proposed load is a size that the tanker sells, with at most one part load a day. It fits in
+  every replayed year, on top of that day's rain and arranged deliveries. The search for loads isn't
+  proved: proved code checks their days, sizes and fit on every run (src/schedule.stet).
+- Asking for a reserve never leaves guests lacking more water than this program's plan with no
+  reserve. Allowing part loads never leaves them lacking more than its plan with whole loads. Both
+  compare the total over all days and replayed years, and not each year (src/schedule.stet).
+- A day is named as low if, and only if, it ends below the reserve or leaves guests without in some
+  replay. It has the worst "lowest" and "guests lack" of any year, and just the replays in which
+  it's low (src/schedule.stet, src/report.stet).
+- The liters that you're told to order are the liters that were replayed. "Least room" is the most
+  that would fit in every year after that day's rain. It's for all of that day's deliveries,
+  arranged ones included (src/schedule.stet, src/report.stet).
+- A delivery that you've already arranged isn't sure to fit. A day's arranged liters are marked
+  "MAY NOT FIT" if, and only if, they're more than its least room (src/report.stet).
 - Each proposed load costs the price per load plus its water, rounded to the cent, half up. A day's
   cost and the total are exactly the sums of those, and the total's loads and liters are just the
   proposed ones (src/price.stet, src/report.stet).
-- With `--m3`, each row of rounded amounts still adds up, and each amount is less than 100 L from
-  the exact one. If the nearest tenths add up, those are the amounts (src/rounding.stet).
+- For `--m3`, each amount is rounded to a multiple of 100 L that's less than 100 L away, and each
+  row still adds up. If the nearest multiples add up, those are used (src/rounding.stet).
 
 ## What's only tested
 - That a plan orders water when it's needed, and no sooner, and stays as near the reserve as the
@@ -136,16 +138,19 @@ plan, but don't show that a run will make one: indexes and overflow are partly c
   years of rain.
 - That changing the reserve or part loads in cistern.json changes nothing else that the search is
   given.
-- That `--m3` changes only the replays' table and its heading, and that it rounds as few amounts as
-  possible the other way.
+- That `--m3` changes only the replays' table and its heading, rounds as few amounts as possible the
+  other way, and turns the rounded liters into cubic meters.
 - The estimate, which src/regression.py makes with `statistics.linear_regression` and `median`. It
   runs in a sandbox, and its answer is checked for range on every run. That one leak or misreading
   isn't blamed on the guests is tested on generated logs, read daily or weekly. It can fail if few
-  periods are busy or few are quiet, where the report cautions you, or if the leak is little more
-  than the guests' use ordinarily varies by.
-- Finding leaks, the tank's geometry, reading the files, looking up a date's rain and deliveries,
+  periods are busy or few are quiet, where the report cautions you. It can also fail with no
+  caution, if a leak lasts through the quiet periods (REVIEWS.md, bug 2) or is little more than the
+  guests' use ordinarily varies by.
+- Finding leaks, and telling whether one has stopped. A leak that's still running can be left out of
+  the plan (REVIEWS.md, bug 1). Look for "assumed to go on" in the report.
+- The tank's geometry, reading and sorting the files, looking up a date's rain and deliveries,
   choosing and naming the past years, and matching dates to their rain.
-- Passing today's date and the rates to the forecast and the price to the report, printing each
-  figure in its row, and the exit code. test/seasons.py works out the built program's replays, least
-  room, warnings, low days and costs again, and checks its orders, for 52 made-up houses, each with
-  its reserve, with none and with `--m3`. Seven have part loads and a price.
+- That the proved code is given the right date, options, rates and price, that each figure is
+  printed in its row, and the exit code. test/seasons.py works out the built program's replays,
+  least room, warnings, low days and costs again, and checks its orders, for 52 made-up houses, each
+  with its reserve, with none and with `--m3`. Seven have part loads and a price.

@@ -1,6 +1,6 @@
 // These tests run the real main, and the real Python, on a simulated machine.
 import server/scenarios { CommandResult, run_command, write_file }
-import ./fixtures { house_json }
+import ./fixtures { date, house_json }
 
 // Five weeks with 0, 2, 4, 3 and 6 guests, at 100 liters each and a loss of 40 a day. Another 2,100
 // liters leak out in the fourth.
@@ -710,4 +710,137 @@ test "--m3 goes with the other options" with scenarios {
     others = "{command} --leak-mended --until 2026-06-05"
     expect_only_replays_differ(run_command(others), run_command("--m3 {others}"), table)
   })
+}
+
+// A tank of 40,000 L, with 100 L a centimeter, that's logged from 2025-09-01, which is day 0. Its
+// guests truly use 100 L a night, and its steady loss is 50 L a day.
+data Lived {
+  guests: List<Int>,              // in each logged week
+  leaks: List<Int> = [],          // the liters a day that also go in each of the last weeks
+  visitors: Int = 0,              // more guests, on each week's first night
+  storm: (Int, Int) = (0, 0),     // a day and its millimeters, which should yield 170 L each
+  unlogged: (Int, Int) = (0, 0),  // a day, and the liters that went in without a record
+  read_every: Int = 7,
+  coming: Int,  // guests a night after the last reading
+  coming_days: Int = 98,
+}
+
+fn day(number: Int) -> Date {
+  Date.from_day_number(date("2025-09-01").day_number() + number)
+}
+
+fn repeated(pattern: [Int], count: Int) -> List<Int> {
+  List.filled_by(count * pattern.size, i => pattern[i % pattern.size])
+}
+
+fn write_log(house: Lived) {
+  end = 7 * house.guests.size
+  leaked = repeated([0], house.guests.size - house.leaks.size) + house.leaks
+  var level = 30_000, depths = "{day(0)},300\n", loads = ""
+  var stays = "{day(end)},{day(end + house.coming_days)},{house.coming}\n"
+  for i in 0..end {
+    if i == house.storm.0 { level += 170 * house.storm.1 }
+    if i == house.unlogged.0 { level += house.unlogged.1 }
+    if level < 8000 {
+      loads += "{day(i)},10000\n"
+      level += 10_000
+    }
+
+    guests = house.guests[i / 7] + if i % 7 == 0 { house.visitors } else { 0 }
+    stays += "{day(i)},{day(i + 1)},{guests}\n"
+    level -= 100 * guests + 50 + leaked[i / 7]
+    if (i + 1) % house.read_every == 0 { depths += "{day(i + 1)},{F64(level) / 100.0}\n" }
+  }
+
+  storms = "{day(-365)},0\n{day(-1)},0\n{day(house.storm.0)},{house.storm.1}\n{day(end - 1)},0\n"
+  write_file("house/readings.csv", "date,depth_cm\n{depths}")
+  write_file("house/bookings.csv", "arrive,depart,guests\n{stays}")
+  write_file("house/deliveries.csv", "date,liters\n{loads}")
+  write_file("house/rain.csv", "date,mm\n{storms}")
+}
+
+const lived_json = `
+  {
+    "shape": {"box": {"length_cm": 400, "width_cm": 250, "depth_cm": 400}},
+    "roof_m2": 200, "reserve_liters": 4000,
+    "tanker": {"load_liters": 10000, "weekdays": ["tue", "fri"]}
+  }
+  `
+
+// Plans on the day of the last reading, and expects no low day and each of these in the report.
+fn expect_report(house: Lived, passages: [Text], options: Str = "") {
+  with_house(() => {
+    write_file("house/cistern.json", lived_json)
+    write_log(house)
+    ended = run_command("house --today {day(7 * house.guests.size)}{options}")
+    expect ended.stderr == "" and ended.exit_code == 0
+    for passage in passages { expect ended.stdout.contains(passage) }
+  })
+}
+
+fn goes_on(per_day: Int) -> Text {
+  "  The reserve is 4,000 L.\n  The leak of {per_day} L a day is assumed to go on.\n"
+    + "  Once it's mended, plan again with --leak-mended, or these loads may not fit.\n  2024 isn't"
+}
+
+test "one thirsty week doesn't drop a running leak from the plan" with scenarios {
+  house = Lived {
+    guests: repeated([0, 2, 4, 6, 8], 6) + repeated([2], 4) + repeated([12], 6),
+    leaks: repeated([200], 5) + [360] + repeated([200], 4),
+    coming: 12,
+  }
+
+  expect_report(house, [
+    "2026-03-30 to 2026-04-27: POSSIBLE LEAK. 5,404 L is missing, or 193 L a day.\n",
+    "2026-05-04 to 2026-05-11: POSSIBLE LEAK. 2,121 L is missing, or 303 L a day.\n\n",
+    goes_on(303),
+    "10,880     0  160,000  123,480  34,300         0     13,100\n",
+  ])
+}
+
+test "one storm doesn't drop a running leak from the plan" with scenarios {
+  house = Lived {
+    guests: repeated([0, 2, 4, 6, 8], 4) + repeated([2], 6),
+    leaks: repeated([400], 6),
+    storm: (177, 80),
+    unlogged: (177, 1600),
+    coming: 8,
+  }
+
+  expect_report(house, [
+    "2026-01-19 to 2026-02-23: POSSIBLE LEAK. 13,685 L is missing, or 391 L a day.\n\n",
+    goes_on(391),
+    "24,900     0  110,000  79,968  43,708         0     11,224\n",
+  ])
+}
+
+test "water that wasn't logged doesn't drop a running leak from the plan" with scenarios {
+  house = Lived {
+    guests: repeated([0, 2, 4, 6, 8], 4) + repeated([8], 4),
+    leaks: repeated([400], 4),
+    unlogged: (161, 6000),
+    coming: 8,
+  }
+
+  expect_report(house, [
+    "2026-01-19 to 2026-02-02: POSSIBLE LEAK. 5,600 L is missing, or 400 L a day.\n",
+    "2026-02-09: the reading looks 2,800 L too low.\n\n",
+    goes_on(400),
+    "8,000     0  120,000  78,400  44,100         0      5,500\n",
+  ])
+}
+
+test "one sound week doesn't end a leak" with scenarios {
+  house = Lived {
+    guests: repeated([0, 2, 4, 6, 8], 4),
+    leaks: [700, 700, 0],
+    coming: 8,
+    coming_days: 28,
+  }
+
+  expect_report(house, [
+    "2025-12-29 to 2026-01-12: POSSIBLE LEAK. 9,800 L is missing, or 700 L a day.\n\n",
+    goes_on(700),
+    "7,200     0  50,000  22,400  21,000         0     13,800\n",
+  ])
 }

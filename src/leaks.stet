@@ -63,6 +63,12 @@ fn lull(before: Finding, ordinary: [Period], after: Finding, rates: Usage) -> Fi
 
 // The latest leak as it was last seen, unless the readings since then show that it has stopped.
 pub fn ongoing(history: [Period], rates: Usage) -> Finding? {
+  // One period alone never ends a leak.
+  spec pointed_out = separate_findings(history, rates).filter(finding => finding.kind == :leak)
+  claim if result is none and pointed_out.last() is some(leak) {
+    history.count(period => period.is_measured() and period.from.date >= leak.period.to.date) >= 2
+  }
+
   found = separate_findings(history, rates)
   leaks = found.filter(finding => finding.kind == :leak)
   evidence = history.filter(period => period.is_measured() and not is_in_gain(period, found))

@@ -1,4 +1,4 @@
-import ./fixtures { Level, TrueDay, house, lived, periods_of }
+import ./fixtures { Guests, Level, TrueDay, house, lived, periods_of }
 
 const rates = Usage { per_guest: 100, loss: 40, periods_kept: 9 }
 
@@ -181,6 +181,40 @@ test "a leak hasn't stopped just because the tank had nothing left to lose" {
   days[13].load = 10_000
   history = periods.history(lived(20_000, rates.loss + 2000, days), house()).periods
   expect ongoing(history, rates)?.per_day() == 2000
+}
+
+type Days = Int where 1 <= it <= 14
+type Percent = Int where 0 <= it <= 15
+
+// A period in which the guests use so many percent less than usual, and the roof yields so many
+// more.
+data Thrifty { guests: Guests, less_use: Percent, rain_mm: u8, more_rain: Percent }
+
+test "no ordinary thrift or rain hides a running leak from the plan, even with one wild period" (
+  leak: LeakRate,
+  days: Days,
+  later: List<Thrifty>,
+  position: u8,
+  unlogged: u16,
+) {
+  // The leak is first seen in an empty house, and never stops.
+  lead = 7.ceil_div(days)
+  var draws = List.filled(lead, (0, days * (40 + leak)))
+  for it in later {
+    drawn = days * (it.guests * (100 - it.less_use) + 40 + leak) - Int(it.rain_mm) * it.more_rain
+    draws.push((it.guests, drawn))
+  }
+
+  if not later.is_empty() { draws[lead + position % later.size].1 -= unlogged }
+  var history = periods_of(days, draws), fallen = 0
+  for i, edit period in history[lead..] {
+    period.from.liters += fallen
+    period.rain = 100 * Int(later[i].rain_mm)
+    fallen += period.rain
+    period.to.liters += fallen
+  }
+
+  if find(history, rates).any(it => it.kind == :leak) { expect ongoing(history, rates) is not none }
 }
 
 type Week = Int where 0 <= it < 12

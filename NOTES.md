@@ -22,6 +22,7 @@
 10. The total is exactly what the proposed loads cost, to the cent.
 11. `--m3` changes only the table of replays and its heading, and never the plan or the exit code.
 12. Every amount in that table is less than 100 L from the exact one.
+13. One period alone never ends a leak.
 
 ## Other rules
 - Each day, rain comes first, then the tanker, then the loss, and then the guests' use. A day is low
@@ -43,10 +44,13 @@
   Leaks less than a week apart are one leak. A leak that's there for most of the log shows as steady
   loss.
 - As much too much water is reported as a gain. A leak beside a gain that cancels it is reported as
-  a doubtful reading. Only measured periods outside a gain can show that a leak has stopped.
+  a doubtful reading.
 - The latest leak is added to the daily loss until it's seen to stop, or the owner says that it's
   mended. It's planned for at its last week's rate, or that of its last days if it has plainly
   changed. A period that's set aside can raise that rate, but not lower it.
+- For ruling a leak out, a week is the fewest periods that last seven days or more, from any
+  reading, and the second starts where the first ends. A week leaves out any period that's passed
+  over, and may then be off by the dipstick's error on both sides of the gap too.
 - Loads are whole, unless the tanker has `part_loads`. A load that a wet year has no room for isn't
   proposed, and the dry year's low days are named, over the line "No schedule was found that keeps
   the reserve and fits in every year."

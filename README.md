@@ -37,6 +37,12 @@ The plan runs from the last reading to the last booked night, or to `--until DAT
 unless you pass `--leak-mended`. The exit code is 1 if any day falls below the reserve, and 2 if no
 plan could be made.
 
+A measured period rules a leak out if the water missing in it, plus all that it may ordinarily be
+off by, is less than the leak would have taken. Short periods are also judged a week at a time. A
+leak has stopped once two later periods in a row, or two such weeks, each rule it out. A period is
+passed over if it's not measured, shows more water than expected, or is on either side of a doubtful
+reading.
+
 With `--m3`, which goes with any other option, the replays are in cubic meters. The rest of the
 report stays in liters.
 

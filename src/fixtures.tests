@@ -39,7 +39,7 @@ pub fn log_of(readings: Str, bookings: Str = "", deliveries: Str = "", rain: Str
 // night, and so many liters drawn in all.
 pub fn periods_of(days: Int, draws: [(Int, Int)]) -> List<Period> {
   var made = List<Period>()
-  var from = Sounding { date: date("2026-01-01"), liters: 10_000_000, doubt: 100 }
+  var from = Sounding { date: date("2026-01-01"), liters: 500_000_000, doubt: 100 }
   for (guests, liters) in draws {
     end = Date.from_day_number(from.date.day_number() + days)
     to = Sounding { ..from, date: end, liters: from.liters - liters }

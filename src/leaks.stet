@@ -1,4 +1,5 @@
 // Points out the periods whose readings the estimated use doesn't explain.
+import time { Date }
 import ./periods { Period, joined }
 import ./usage { Usage, stretch_days }
 
@@ -66,18 +67,22 @@ pub fn ongoing(history: [Period], rates: Usage) -> Finding? {
   // One period alone never ends a leak.
   spec pointed_out = separate_findings(history, rates).filter(finding => finding.kind == :leak)
   claim if result is none and pointed_out.last() is some(leak) {
-    history.count(period => period.is_measured() and period.from.date >= leak.period.to.date) >= 2
+    measured_since(history, leak.period.to.date) >= 2
   }
 
   found = separate_findings(history, rates)
   leaks = found.filter(finding => finding.kind == :leak)
-  evidence = history.filter(period => period.is_measured() and not is_in_gain(period, found))
+  evidence = history.filter(period => is_evidence(period, found))
 
   // A period that's set aside only shows the least that leaked. So it can raise the rate that was
   // last measured, but not lower it.
   last_measured = leaks.find_last_where(leak => leak.period.is_measured()) else 0
   var going_on = List<Finding>()
   for i in last_measured..leaks.size {
+    invariant if going_on.is_empty() and i > last_measured {
+      measured_since(history, leaks[i - 1].period.to.date) >= 2
+    }
+
     leak = last_week(leaks[..i + 1], rates)
     if not has_stopped(leak, evidence, rates) { going_on.push(leak) }
   }
@@ -85,9 +90,15 @@ pub fn ongoing(history: [Period], rates: Usage) -> Finding? {
   going_on.max_by(leak => leak.per_day())
 }
 
+spec fn measured_since(history: [Period], date: Date) -> Int {
+  history.count(period => period.is_measured() and period.from.date >= date)
+}
+
 // One day gives only a rough rate. So this joins the last leak with those just before it, until it
 // has a week, or the rate plainly changes.
 fn last_week(leaks: [Finding], rates: Usage) -> Finding {
+  claim result.period.to == leaks[leaks.size - 1].period.to
+
   var latest = leaks[leaks.size - 1]
   for earlier in reverse leaks[..leaks.size - 1] {
     if latest.period.days() >= stretch_days { break }
@@ -100,23 +111,59 @@ fn last_week(leaks: [Finding], rates: Usage) -> Finding {
   latest
 }
 
+// A leak has stopped once two later periods in a row, or two weeks in a row, each rule it out.
 fn has_stopped(leak: Finding, evidence: [Period], rates: Usage) -> Bool {
-  since = evidence.filter(period => period.from.date >= leak.period.to.date)
-  days = since.sum(period => period.days())
-  lost = since.sum(period => missing(period, rates))
-  expected = leak.per_day() * days
-
-  // After a week, go by which is nearer, the leak's rate or none. Sooner, the gap has to be plain.
-  if days >= stretch_days {
-    2 * lost < expected
-  } else {
-    expected - lost > since.sum(period => allowance(period, rates))
+  claim if result {
+    evidence.count(period => period.from.date >= leak.period.to.date) >= 2
   }
+
+  since = evidence.filter(period => period.from.date >= leak.period.to.date)
+  for start in 0..since.size {
+    for days in [1, stretch_days] {
+      first = lasting(since[start..], days) else continue
+      second = lasting(since[start + first.size..], days) else continue
+      if rules_out(first, leak, rates) and rules_out(second, leak, rates) { return true }
+    }
+  }
+
+  false
 }
 
-// An unknown amount went in during a gain, so it can't show how much leaked out.
-fn is_in_gain(period: Period, found: [Finding]) -> Bool {
-  found.any(it => it.kind == :gain and it.period.from.date <= period.from.date < it.period.to.date)
+// The fewest periods from the start that last so many days, or none if they all last fewer.
+fn lasting(run: [Period], days: Int) -> [Period]? {
+  var total = 0
+  for i, period in run {
+    total += period.days()
+    if total >= days { return run[..i + 1] }
+  }
+
+  none
+}
+
+// Whether less can have gone missing in these periods than the leak would have taken.
+fn rules_out(run: [Period], leak: Finding, rates: Usage) -> Bool {
+  // The dipstick's errors cancel out where two periods meet, but not across one that's passed over.
+  var unbroken = List<Period>()
+  for period in run {
+    if edit unbroken.last() is some(last) and joined(last, period) is some(both) {
+      last = both
+    } else {
+      unbroken.push(period)
+    }
+  }
+
+  most_missing = unbroken.sum(period => missing(period, rates) + allowance(period, rates))
+  most_missing < leak.per_day() * run.sum(period => period.days())
+}
+
+// Whether a period can show how little leaked. An unknown amount went in during a gain, and a
+// doubtful reading spoils the periods on both sides of it.
+fn is_evidence(period: Period, found: [Finding]) -> Bool {
+  period.is_measured() and not found.any(it => match it.kind {
+    :leak => false
+    :gain => it.period.from.date <= period.from.date < it.period.to.date
+    :misread => it.period.to.date == period.from.date or it.period.to.date == period.to.date
+  })
 }
 
 fn missing(period: Period, rates: Usage) -> Int {

@@ -98,13 +98,55 @@ test "a leak goes on until the readings show that it has stopped" {
   expect ongoing_rate(7, [0, 0]) is none
   expect ongoing_rate(7, [0, 700]) == 100
   expect ongoing_rate(7, [700, 400]) == 100
-  expect ongoing_rate(7, [700, 0]) is none
+  expect ongoing_rate(7, [700, 0]) == 100
+  expect ongoing_rate(7, [700, 0, 0]) is none
   expect ongoing_rate(1, [100, 100, 100, 0]) == 100
-  expect ongoing_rate(1, [2000, 0]) is none
+  expect ongoing_rate(1, [2000, 0]) == 2000
+  expect ongoing_rate(1, [2000, 0, 0]) is none
 }
 
-test "after a week, a leak has stopped if less than half as much goes missing" {
-  expect ongoing_rate(7, [700, 350]) == 100 and ongoing_rate(7, [700, 349]) is none
+test "a week rules a leak out if what's missing, plus 421 L, is less than it would have taken" {
+  expect ongoing_rate(7, [700, 278, 278]) is none
+  expect ongoing_rate(7, [700, 278, 279]) == 100 and ongoing_rate(7, [700, 279, 278]) == 100
+}
+
+test "the two periods have to be in a row, and an unclear one doesn't bring the leak back" {
+  expect ongoing_rate(7, [700, 0, 400, 0, 400, 0]) == 100
+  expect ongoing_rate(7, [700, 400, 0, 0, 400]) is none
+}
+
+test "one period doesn't end a leak, however long it is" {
+  expect ongoing_rate(70, [70_000, 0]) == 1000
+}
+
+test "where no day can rule a leak out, it takes two whole weeks, from any day" {
+  leak = List.filled(each(3, 4), 100)  // It's seen on the third day.
+  expect ongoing_rate(1, leak + List.filled(16 - leak.size, 0)) == 100
+  expect ongoing_rate(1, leak + List.filled(13, 39)) == 100
+  expect ongoing_rate(1, leak + List.filled(14, 39)) is none
+  expect ongoing_rate(1, leak + List.filled(14, 40)) == 100
+}
+
+test "a period that's set aside is passed over" {
+  (excess, rate): (List<Int>, Int?) = each(([700, 0, 0], 100), ([700, 0, 400, 0], none))
+  var weeks = with_excess(7, excess)
+  weeks[2].set_aside = :overflow
+  expect ongoing(weeks, rates)?.per_day() == rate
+}
+
+test "a week that passes over a day may be off by the readings on both sides of that day too" {
+  // The second week may be off by 400 for the dipstick, 210 for the guests and 11 for rounding.
+  (last, rate): (Int, Int?) = each((78, none), (79, 100))
+  var days = with_excess(1, List.filled(3, 100) + List.filled(14, 0) + [last])
+  days[13].set_aside = :unknown_rain
+  expect ongoing(days, rates)?.per_day() == rate
+}
+
+test "the periods on both sides of a doubtful reading are passed over" {
+  error = each(2000, -2000)
+  expect ongoing_rate(7, [700, 0, error, -error]) == 100
+  expect ongoing_rate(7, [700, 400, error, -error, 0]) == 100
+  expect ongoing_rate(7, [700, 0, error, -error, 0]) is none
 }
 
 test "a new leak is planned for, though an earlier one has stopped" {
@@ -164,9 +206,9 @@ test "the dipstick's errors don't split a steady leak, and count only once in a 
 test "a delivery that wasn't logged doesn't show that a leak has stopped" {
   expect ongoing_rate(7, [700, 700 - 10_000]) == 100
   expect ongoing_rate(7, [700, 700 - 10_000, 400]) == 100
-  expect ongoing_rate(7, [700, -10_000, 0]) is none
-  expect ongoing_rate(7, [700, 0, -10_000]) is none
-  expect ongoing_rate(7, [700, 0, 2000, -2000]) is none
+  expect ongoing_rate(7, [700, -10_000, 0]) == 100
+  expect ongoing_rate(7, [700, 0, -10_000]) == 100
+  expect ongoing_rate(7, [700, 0, -10_000, 0]) is none
 }
 
 test "a period that's set aside can show that a leak is worse, but not that it's better" {
@@ -215,6 +257,15 @@ test "no ordinary thrift or rain hides a running leak from the plan, even with o
   }
 
   if find(history, rates).any(it => it.kind == :leak) { expect ongoing(history, rates) is not none }
+}
+
+test "however often the tank is read, two sound weeks end a plain leak" (
+  leak: LeakRate,
+  days: Days,
+) {
+  week = 7.ceil_div(days)
+  expect ongoing_rate(days, List.filled(week, days * leak)) == leak
+  expect ongoing_rate(days, List.filled(week, days * leak) + List.filled(2 * week, 0)) is none
 }
 
 type Week = Int where 0 <= it < 12

@@ -25,6 +25,7 @@ const bookings = """
 
 const rain = "date,mm\n2024-01-01,0\n2024-12-31,0\n2025-06-03,50\n2026-06-01,0\n"
 const command = "house --today 2026-06-01"
+const mended_command = "{command} --leak-mended"
 
 fn with_house(scene: fn()) {
   scenarios.run(
@@ -68,7 +69,9 @@ test "the whole report" with scenarios {
       None, in any replayed year.
 
     """
-  with_house(() => { expect run_command(command) == CommandResult { stdout } })
+  with_house(() => {
+    expect run_command(mended_command) == CommandResult { stdout }
+  })
 }
 
 test "a wet year's storm blocks the load, so the dry year's low days are named" with scenarios {
@@ -85,7 +88,7 @@ test "a wet year's storm blocks the load, so the dry year's low days are named" 
     """
   with_house(() => {
     write_file("house/rain.csv", rain + "2025-06-02,200\n")
-    ended = run_command("{command} --until 2026-06-08")
+    ended = run_command("{mended_command} --until 2026-06-08")
     expect ended.exit_code == 1 and ended.stdout.contains("Deliveries to order\n  None.")
     expect ended.stdout.last_bytes(ending.size) == ending
   })
@@ -96,7 +99,7 @@ test "a booking for next year doesn't keep last year's drought out of the plan" 
     write_file("house/cistern.json", house_json.replace(`"tue", "fri"`, `"mon"`))
     write_file("house/rain.csv", rain.replace("2025-06-03,50", "2025-06-03,0\n2024-06-03,50"))
     write_file("house/bookings.csv", bookings + each("", "\n2027-06-05,2027-06-06,1"))
-    ended = run_command(command)
+    ended = run_command(mended_command)
     expect ended.exit_code == 1
     expect ended.stdout.contains("Thu 2026-06-04   2,640            0  2025\n")
   })
@@ -109,7 +112,7 @@ test "an arranged delivery is counted, with a warning if it may not fit" with sc
   )
   with_house(() => {
     write_file("house/deliveries.csv", "date,liters\n2026-06-02,{amount}")
-    printed = run_command(command).stdout
+    printed = run_command(mended_command).stdout
     expect printed.contains(line) and printed.contains("Deliveries to order\n  None.")
   })
 }
@@ -121,7 +124,7 @@ test "a leak in the latest period is planned for, until it's mended" with scenar
     expect leaking.stdout.contains("The leak of 300 L a day is assumed to go on.")
     expect leaking.exit_code == 1 and leaking.stdout.contains("8,000  3,400")
 
-    mended = run_command("{command} --leak-mended")
+    mended = run_command(mended_command)
     expect mended.exit_code == 0 and mended.stdout.contains("8,000   400")
   })
 }

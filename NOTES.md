@@ -23,6 +23,8 @@
 11. `--m3` changes only the table of replays and its heading, and never the plan or the exit code.
 12. Every amount in that table is less than 100 L from the exact one.
 13. One period alone never ends a leak.
+14. Without `--leak-mended`, a report that points out a leak either plans for one or says that it's
+    taken to have stopped.
 
 ## Other rules
 - Each day, rain comes first, then the tanker, then the loss, and then the guests' use. A day is low

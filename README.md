@@ -41,7 +41,10 @@ A measured period rules a leak out if the water missing in it, plus all that it 
 off by, is less than the leak would have taken. Short periods are also judged a week at a time. A
 leak has stopped once two later periods in a row, or two such weeks, each rule it out. A period is
 passed over if it's not measured, shows more water than expected, or is on either side of a doubtful
-reading.
+reading. If a leak is pointed out but none is planned for, the plan says so, unless you pass
+`--leak-mended`:
+
+    The leak last seen on 2025-09-22 is taken to have stopped.
 
 With `--m3`, which goes with any other option, the replays are in cubic meters. The rest of the
 report stays in liters.

@@ -62,8 +62,20 @@ fn lull(before: Finding, ordinary: [Period], after: Finding, rates: Usage) -> Fi
   if is_lull { Finding { kind: :leak, period, missing: liters } } else { none }
 }
 
+pub type Status = running(Finding) | stopped(last_seen: Date)
+
+// What became of the latest leak, or none if there wasn't one.
+pub fn status(history: [Period], rates: Usage) -> Status? {
+  // A leak that's pointed out is never dropped without a word.
+  claim (result is not none) == find(history, rates).any(finding => finding.kind == :leak)
+
+  latest = try find(history, rates).last_where(finding => finding.kind == :leak)
+  leak = ongoing(history, rates) else return :stopped(latest.period.to.date)
+  :running(leak)
+}
+
 // The latest leak as it was last seen, unless the readings since then show that it has stopped.
-pub fn ongoing(history: [Period], rates: Usage) -> Finding? {
+fn ongoing(history: [Period], rates: Usage) -> Finding? {
   // One period alone never ends a leak.
   spec pointed_out = separate_findings(history, rates).filter(finding => finding.kind == :leak)
   claim if result is none and pointed_out.last() is some(leak) {

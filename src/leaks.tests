@@ -218,6 +218,12 @@ test "a period that's set aside can show that a leak is worse, but not that it's
   expect ongoing(weeks, rates)?.per_day() == per_day
 }
 
+test "a leak can be last seen in a period that's set aside" {
+  var weeks = with_excess(7, [1400, 700, 0, 0])
+  weeks[1].set_aside = :overflow
+  expect status(weeks, rates) == Status.stopped(weeks[1].to.date)
+}
+
 test "a leak hasn't stopped just because the tank had nothing left to lose" {
   var days = List.filled(14, TrueDay { guests: 6 })
   days[13].load = 10_000

@@ -51,8 +51,8 @@ fn run(options: Options) -> u8 {
   rates = usage.estimate(history.measured())
   findings = leaks.find(history.periods, rates)
 
-  leak = if options.leak_mended { none } else { leaks.ongoing(history.periods, rates) }
-  loss = rates.loss + (leak?.per_day() else 0)
+  leak = if options.leak_mended { none } else { leaks.status(history.periods, rates) }
+  loss = rates.loss + if leak is some(:running(found)) { found.per_day() } else { 0 }
   request = Request { today, until: options.until, per_guest: rates.per_guest, loss }
   coming = forecast.forecast(log, house, request)
   plan = schedule.plan(coming.outlook)

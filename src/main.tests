@@ -847,3 +847,33 @@ test "one sound week doesn't end a leak" with scenarios {
     "7,200     0  50,000  22,400  21,000         0     13,800\n",
   ])
 }
+
+fn has_stopped(last_seen: Str) -> Text {
+  "  The reserve is 4,000 L.\n  The leak last seen on {last_seen} is taken to have stopped.\n"
+}
+
+test "two sound weeks end a leak, and the report says so unless it's mended" with scenarios {
+  (options, lines): (Str, Text) =
+    each(("", has_stopped("2026-01-05")), (" --leak-mended", "  The reserve is 4,000 L.\n"))
+  house = Lived {
+    guests: repeated([0, 2, 4, 6, 8], 4),
+    leaks: [700, 700, 0, 0],
+    coming: 8,
+    coming_days: 28,
+  }
+
+  passages: List<Text> = [
+    "2025-12-22 to 2026-01-05: POSSIBLE LEAK. 9,800 L is missing, or 700 L a day.\n\n",
+    "{lines}  2024 isn't replayed",
+    "7,200     0  30,000  22,400  1,400         0     13,400\n",
+  ]
+  expect_report(house, passages, options)
+}
+
+test "of two leaks, the plan speaks of the latest" with scenarios {
+  (leaks, lines): (List<Int>, Text) = each(
+    ([700, 0, 0, 500, 0, 0], has_stopped("2026-01-05") + "  2024 isn't"),
+    ([700, 0, 0, 500, 0], goes_on(500)),
+  )
+  expect_report(Lived { guests: repeated([0, 2, 4, 6, 8], 4), leaks, coming: 2 }, [lines])
+}

@@ -3,7 +3,7 @@ import time { Date }
 import unicode
 import zone
 import ./forecast { Forecast }
-import ./leaks { Finding }
+import ./leaks { Finding, Status }
 import ./periods { History }
 import ./price { Euros, Price }
 import ./rounding
@@ -53,15 +53,19 @@ fn describe(finding: Finding) -> Text {
   }
 }
 
-pub fn assumptions(coming: Forecast, leak: Finding?) -> Text {
+pub fn assumptions(coming: Forecast, leak: Status?) -> Text {
   outlook = coming.outlook
   var lines: List<Text> = [
     "The last reading was {liters(outlook.tank.level)}, in a tank of {liters(outlook.tank.capacity)}.",
     "The reserve is {liters(outlook.reserve)}.",
   ]
-  if leak is some(found) {
-    lines.push("The leak of {liters(found.per_day())} a day is assumed to go on.")
-    lines.push("Once it's mended, plan again with --leak-mended, or these loads may not fit.")
+  match leak {
+    some(:running(found)) => {
+      lines.push("The leak of {liters(found.per_day())} a day is assumed to go on.")
+      lines.push("Once it's mended, plan again with --leak-mended, or these loads may not fit.")
+    }
+    some(:stopped(date)) => lines.push("The leak last seen on {date} is taken to have stopped.")
+    none => {}
   }
 
   for gap in coming.gaps {

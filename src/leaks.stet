@@ -17,6 +17,8 @@ pub fn Finding.per_day(self) -> Int {
 
 // The findings are in order. Leaks in a row are joined into one, and so are gains.
 pub fn find(history: [Period], rates: Usage) -> List<Finding> {
+  claim last_seen(result) == last_seen(separate_findings(history, rates))
+
   var found = List<Finding>()
   for finding in separate_findings(history, rates) { add(edit found, finding) }
   found
@@ -69,17 +71,18 @@ pub fn status(history: [Period], rates: Usage) -> Status? {
   // A leak that's pointed out is never dropped without a word.
   claim (result is not none) == find(history, rates).any(finding => finding.kind == :leak)
 
-  latest = try find(history, rates).last_where(finding => finding.kind == :leak)
+  // One period alone never ends a leak.
+  claim if result is some(:stopped(date)) { measured_since(history, date) >= 2 }
+
+  latest = try find(history, rates).filter(finding => finding.kind == :leak).last()
   leak = ongoing(history, rates) else return :stopped(latest.period.to.date)
   :running(leak)
 }
 
 // The latest leak as it was last seen, unless the readings since then show that it has stopped.
 fn ongoing(history: [Period], rates: Usage) -> Finding? {
-  // One period alone never ends a leak.
-  spec pointed_out = separate_findings(history, rates).filter(finding => finding.kind == :leak)
-  claim if result is none and pointed_out.last() is some(leak) {
-    measured_since(history, leak.period.to.date) >= 2
+  claim if result is none and last_seen(separate_findings(history, rates)) is some(date) {
+    measured_since(history, date) >= 2
   }
 
   found = separate_findings(history, rates)
@@ -100,6 +103,10 @@ fn ongoing(history: [Period], rates: Usage) -> Finding? {
   }
 
   going_on.max_by(leak => leak.per_day())
+}
+
+spec fn last_seen(found: [Finding]) -> Date? {
+  found.filter(finding => finding.kind == :leak).last()?.period.to.date
 }
 
 spec fn measured_since(history: [Period], date: Date) -> Int {
@@ -228,6 +235,8 @@ fn Finding.followed_by(self, next: Finding) -> Finding? {
 }
 
 fn add(edit found: List<Finding>, finding: Finding) {
+  claim last_seen(found) == last_seen(old found + [finding])
+
   if edit found.last() is some(last) and last.followed_by(finding) is some(both) {
     last = both
   } else {

@@ -877,3 +877,39 @@ test "of two leaks, the plan speaks of the latest" with scenarios {
   )
   expect_report(Lived { guests: repeated([0, 2, 4, 6, 8], 4), leaks, coming: 2 }, [lines])
 }
+
+fn cautioned(per_guest: Int, loss: Int) -> Text {
+  "  Each guest uses {per_guest} L a night.\n  The steady loss is {loss} L a day.\n"
+    + "  With few busy or few quiet periods, one leak or misreading could make these far off.\n\n"
+}
+
+test "an estimate has a caution if a leak may have filled the only quiet weeks" with scenarios {
+  house = Lived {
+    guests: [2, 3, 2, 3] + repeated([9, 10, 11, 12], 3),
+    leaks: repeated([400], 4) + repeated([0], 12),
+    coming: 2,
+  }
+
+  expect_report(house, [
+    "Water use, from 16 of 16 measured periods\n{cautioned(51, 562)}",
+    "No measured period suggests a leak.\n\n",
+    "The reserve is 4,000 L.\n\n",
+    "8,000     0  70,000  9,996  55,076         0     12,928\n",
+  ])
+}
+
+test "an estimate has a caution if daily readings cover just one busy week" with scenarios {
+  house = Lived {
+    guests: repeated([2], 12) + [10, 2, 2, 2, 2],
+    leaks: [800, 0, 0, 0, 0],
+    read_every: 1,
+    coming: 10,
+  }
+
+  expect_report(house, [
+    "Water use, from 119 of 119 measured periods\n{cautioned(143, 0)}",
+    "2025-11-20 to 2025-12-01: POSSIBLE LEAK. 2,796 L is missing, or 254 L a day.\n\n",
+    has_stopped("2025-12-01"),
+    "9,050     0  140,000  140,140     0         0      8,910\n",
+  ])
+}

@@ -119,3 +119,26 @@ test "whatever the bookings, one large fault leaves the rates right or the owner
   expect (rates.per_guest, rates.loss) == (100, 40)
     or estimate(rates, history).contains("could make these far off")
 }
+
+type Weeks = Int where 0 <= it <= 12
+type Spell = List<Guests> where 1 <= it.size <= 4
+
+test "a leak through the only unusual weeks leaves the rates right or the owner cautioned" (
+  usual: Guests,
+  before: Weeks,
+  spell: Spell,
+  after: Weeks,
+  leak: u16,
+) {
+  days = each(1, 7)
+  var draws = List<(Int, Int)>()
+  for week, guests in List.filled(before, usual) + spell + List.filled(after, usual) {
+    leaked = if before <= week < before + spell.size { Int(leak) } else { 0 }
+    draws.grow_by(7 / days, (guests, days * (100 * guests + 40 + leaked)))
+  }
+
+  history = History { periods: periods_of(days, draws) }
+  rates = usage.estimate(history.periods) catch _ { return }  // A refusal misleads nobody.
+  expect (rates.per_guest, rates.loss) == (100, 40)
+    or estimate(rates, history).contains("could make these far off")
+}

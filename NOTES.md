@@ -36,9 +36,11 @@
 - An estimate takes three measured periods, of which two differ by a guest a night. Periods far from
   the rest are left out of it, and so are whole weeks of short periods, once there are five. Longer
   and quieter periods count for more.
-- The estimate has a caution unless its four busiest and four quietest periods are apart by more
-  than a third of the whole range of guests a night. A log with few busy or few quiet periods gets a
-  plan and that caution, and isn't refused, though rule 6 can't be kept for it.
+- A log with few busy or few quiet periods gets a plan and the caution that README.md describes. It
+  isn't refused, though rule 6 can't be kept for it.
+- For the estimate and its caution, a week is as many measured periods in a row as fit in seven
+  days. Weeks on either side of a time that's set aside count as in a row. A log of five weeks or
+  fewer always has the caution, and so does one whose weeks are all equally busy.
 - Rates are whole liters. A negative use per guest is refused, and a negative loss is fitted again
   as no loss.
 - A period suggests a leak if more is missing than the dipstick's error at both ends, 15% of the

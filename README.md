@@ -37,6 +37,12 @@ The plan runs from the last reading to the last booked night, or to `--until DAT
 unless you pass `--leak-mended`. The exit code is 1 if any day falls below the reserve, and 2 if no
 plan could be made.
 
+The estimate has a caution if one leak or misreading could decide it, for either of two reasons:
+- Its four busiest and four quietest measured periods are apart by a third or less of the whole
+  range of guests a night, or there are fewer than eight.
+- Leaving out some four weeks in a row leaves half or less of the weeks' range of guests a night.
+  Short measured periods are joined into weeks, and a longer period counts as one week.
+
 A measured period rules a leak out if the water missing in it, plus all that it may ordinarily be
 off by, is less than the leak would have taken. Short periods are also judged a week at a time. A
 leak has stopped once two later periods in a row, or two such weeks, each rule it out. A period is

@@ -85,11 +85,55 @@ test "an estimate comes with a caution unless four busy and four quiet periods a
     ([0, 9, 0, 9, 0, 9, 0, 0], true),
     ([0, 9, 0, 9, 0, 9, 9, 9], true),
     ([0, 0, 0, 0, 3, 3, 3, 9], true),
-    ([0, 0, 0, 0, 4, 4, 4, 9], false),
+    ([9, 0, 0, 3, 3, 0, 0, 9], true),
+    ([9, 0, 0, 4, 4, 0, 0, 9], false),
+    ([0, 0, 0, 0, 4, 4, 4, 9], true),  // They're well apart, but the busy ones are all in a row.
   )
   history = History { periods: periods_of(7, guests.map(count => (count, 280))) }
   printed = estimate(Usage { per_guest: 100, loss: 40, periods_kept: 3 }, history)
   expect printed.contains("one leak or misreading could make these far off") == is_cautioned
+}
+
+// Each period lasts so many days, and has so many guest nights.
+fn has_caution(days: Int, nights: [Int]) -> Bool {
+  var made = periods_of(days, nights.map(_ => (0, 40 * days)))
+  for i, edit period in made { period.guest_nights = nights[i] }
+  printed = estimate(Usage { per_guest: 100, loss: 40, periods_kept: 3 }, History { periods: made })
+  printed.contains("could make these far off")
+}
+
+test "there's a caution if leaving out four weeks in a row leaves half of the range or less" {
+  (more_nights, is_cautioned): (List<Int>, Bool) = each(
+    ([0, 0, 0, 0, 20, 10, 20, 20, 20, 20], true),
+    ([0, 0, 0, 0, 20, 9, 20, 20, 20, 20], false),
+    ([0, 0, 0, 0, 10, 0, 20, 20, 20, 20], true),
+    ([0, 0, 0, 0, 11, 0, 20, 20, 20, 20], false),
+    ([0, 0, 20, 20, 20, 20, 0, 0], true),
+    ([0, 0, 20, 20, 0, 20, 20, 0], false),
+    ([5, 15, 5, 15, 0, 10, 10, 20, 5, 15], true),
+    ([5, 15, 5, 15, 0, 10, 10, 10, 20, 5, 15], false),
+  )
+
+  // A period that's longer than a week counts as one.
+  days = each(7, 30)
+  for least in 0..50 {
+    expect has_caution(days, more_nights.map(more => least + more)) == is_cautioned
+  }
+}
+
+test "for that caution, daily readings count by the week" {
+  (weeks, is_cautioned): (List<Int>, Bool) = each(
+    ([0, 9], true),
+    ([0, 9, 0, 9, 0], true),
+    ([0, 9, 0, 9, 0, 9], false),
+    ([0, 0, 9, 9, 9, 9, 0, 0], true),
+    ([0, 0, 9, 9, 9, 9, 9, 0], false),
+  )
+  expect has_caution(1, weeks.flat_map(guests => List.filled(7, guests))) == is_cautioned
+}
+
+test "weeks that are all alike have a caution, though their days differ" {
+  expect has_caution(1, List.filled_by(70, day => if day % 7 < 2 { 9 } else { 0 }))
 }
 
 test "a long winter's log with one busy week comes with a caution" {

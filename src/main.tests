@@ -913,3 +913,12 @@ test "an estimate has a caution if daily readings cover just one busy week" with
     "9,050     0  140,000  140,140     0         0      8,910\n",
   ])
 }
+
+test "weeks of 9, 16 and 9 guest nights are enough for an estimate" with scenarios {
+  expect_report(Lived { guests: [1, 2, 1], visitors: 2, coming: 2 }, [
+    "Water use, from 3 of 3 measured periods\n{cautioned(100, 50)}",
+    "No measured period suggests a leak.\n\n",
+    orders(["Tue 2025-12-16      1  10,000      35,700"]),
+    "25,550     0  10,000  19,600  4,900         0     11,050\n",
+  ])
+}

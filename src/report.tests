@@ -121,7 +121,16 @@ test "there's a caution if leaving out four weeks in a row leaves half of the ra
   }
 }
 
-test "for that caution, daily readings count by the week" {
+test "however full the house is, a third of the range apart has the caution, and more doesn't" {
+  (middle, is_cautioned) = each((7, true), (8, false))
+  days = each(7, 10, 30)
+  for least in 0..100 {
+    nights = [21, 0, 0, middle, middle, 0, 0, 21].map(more => least + more)
+    expect has_caution(days, nights) == is_cautioned
+  }
+}
+
+test "for the caution, daily readings count by the week" {
   (weeks, is_cautioned): (List<Int>, Bool) = each(
     ([0, 9], true),
     ([0, 9, 0, 9, 0], true),

@@ -106,6 +106,23 @@ test "a log that can't separate use from loss is refused" {
   expect refusal([(0, 900), (2, 700), (4, 500)]).contains("implies -100 L a guest and 900 L")
 }
 
+type Days = Int where 1 <= it <= 31
+
+// A period in which each guest uses 100 liters a night, and 50 are lost a day.
+fn with_nights(days: Int, guest_nights: Int) -> Period {
+  Period { ..periods_of(days, [(0, 100 * guest_nights + 50 * days)])[0], guest_nights }
+}
+
+test "one guest a night apart is always enough, and less never is" (days: Days, nights: u8) {
+  times = each(1, 2, 3)  // The busy period is so many times as long.
+  quiet = with_nights(days, nights)
+  busy = with_nights(times * days, times * (nights + days))
+  expect estimate([quiet, busy, quiet]) == Usage { per_guest: 100, loss: 50, periods_kept: 3 }
+
+  nearly = with_nights(busy.days(), busy.guest_nights - 1)
+  expect estimate([quiet, nearly, quiet]) fails Problem { .. }
+}
+
 test "nothing is made of a missing or senseless answer from Python" {
   Regression.fit.answer_next(
     each(

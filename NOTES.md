@@ -33,9 +33,9 @@
   overflowed with nothing drawn, or if the tank reads as empty at either end or may have run dry
   before a refill. It's left out of the estimate, but can still show a leak, going by the least
   water that must have gone.
-- An estimate takes three measured periods, of which two differ by a guest a night. Periods far from
-  the rest are left out of it, and so are whole weeks of short periods, once there are five. Longer
-  and quieter periods count for more.
+- An estimate takes three measured periods, of which two differ by a guest a night. Exactly one is
+  enough. Periods far from the rest are left out of it, and so are whole weeks of short periods,
+  once there are five. Longer and quieter periods count for more.
 - A log with few busy or few quiet periods gets a plan and the caution that README.md describes. It
   isn't refused, though rule 6 can't be kept for it.
 - For the estimate and its caution, a week is as many measured periods in a row as fit in seven

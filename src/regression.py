@@ -9,9 +9,6 @@ from statistics import fmean, linear_regression, median
 
 from stet import Line
 
-# Two periods only say something about the slope if they differ by this many guests a night.
-MIN_SPREAD = 1.0
-
 # Pairs are made with about this many of the periods, so that decades of readings stay quick.
 PARTNERS = 40
 
@@ -35,6 +32,14 @@ def fit(stretches, variation):
         if line := least_squares(compress(zip(samples, weights), is_ordinary)):
             return line
     return least_squares(zip(samples, weights))
+
+
+def is_busier(busy, quiet):
+    """Two periods only say something about the slope if they differ by a guest a night or more.
+
+    This goes by whole numbers, since as floats, 16/7 - 9/7 is less than 1.
+    """
+    return busy.guest_nights * quiet.days >= (quiet.guest_nights + quiet.days) * busy.days
 
 
 def weigh(samples, variation):
@@ -71,12 +76,11 @@ def weigh(samples, variation):
 
 
 def least_squares(weighted):
-    kept = [(s.guests, s.liters, weight) for s, weight in weighted if weight > 0]
-    if not kept:
+    kept = [(s, weight) for s, weight in weighted if weight > 0]
+    ordered = sorted((s for s, _ in kept), key=lambda s: s.guests)
+    if not kept or not is_busier(ordered[-1], ordered[0]):
         return None
-    guests, liters, weights = zip(*kept)
-    if max(guests) - min(guests) < MIN_SPREAD:
-        return None
+    guests, liters, weights = zip(*((s.guests, s.liters, weight) for s, weight in kept))
 
     def best_through(x, y):
         """linear_regression takes no weights, so this scales each point by the root of its own."""
@@ -101,7 +105,7 @@ def median_line(samples):
         to_others = [
             (other.liters - sample.liters) / (other.guests - sample.guests)
             for other in partners
-            if abs(other.guests - sample.guests) >= MIN_SPREAD
+            if is_busier(other, sample) or is_busier(sample, other)
         ]
         if to_others:
             slopes.append(median(to_others))
@@ -115,7 +119,7 @@ def median_line(samples):
 
 def lines_through_pairs(samples):
     for quiet, busy in combinations(spread_out(samples, PARTNERS), 2):
-        if busy.guests - quiet.guests >= MIN_SPREAD:
+        if is_busier(busy, quiet):
             per_guest = (busy.liters - quiet.liters) / (busy.guests - quiet.guests)
             loss = quiet.liters - per_guest * quiet.guests
             if per_guest >= 0 and loss >= 0:

@@ -1,7 +1,7 @@
 // Asks Python's statistics module for a line through the periods. regression.py answers the port.
 
-// One period, as daily averages. `doubt` is how far rough measuring could have moved `liters`.
-pub data Sample { days: Int, guests: F64, liters: F64, doubt: F64 }
+// One period and its daily averages. `doubt` is how far rough measuring could have moved `liters`.
+pub data Sample { days: Int, guest_nights: Int, guests: F64, liters: F64, doubt: F64 }
 
 // A week or so of periods, both as one sample and one by one.
 pub data Stretch { whole: Sample, parts: List<Sample> }

@@ -51,7 +51,7 @@ fn rests_on_few_periods(measured: [Period]) -> Bool {
   if measured.size < 2 * enough_at_each_end { return true }
   guests = measured.map(period => period.guests_per_night()).sorted_by(count => count)
   (quiet, busy) = (guests[enough_at_each_end - 1], guests[guests.size - enough_at_each_end])
-  busy - quiet <= (guests[guests.size - 1] - guests[0]) / 3.0
+  is_at_most(busy - quiet, (guests[guests.size - 1] - guests[0]) / 3.0)
 }
 
 // One leak may well last for this many weeks in a row.
@@ -109,6 +109,7 @@ fn sample(period: Period) -> Sample {
   days = F64(period.days())
   Sample {
     days: period.days(),
+    guest_nights: period.guest_nights,
     guests: period.guests_per_night(),
     liters: F64(period.drawn()) / days,
     doubt: F64(doubt(period)) / days,

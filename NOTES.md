@@ -1,9 +1,12 @@
 # Notes
 
 ## Open questions
-- `--m3` rounds "ordinarily" to the nearest tenth, and the ticket doesn't say when it shouldn't. Is
-  it right that a row must still add up, as in rule 1? That's assumed, so an amount may be shown at
-  its farther tenth.
+- Only the latest leak is judged, at its latest rate. So if a slow leak has one bad week, two
+  periods that rule out that week's rate end it, though they may not rule out the slow one. Should
+  the plan then go back to the earlier rate? It doesn't.
+- Four weeks can be half of a short log. Read daily, weeks of 1, 1, 9, 9, 4, 3, 7 and 1 guests, with
+  800 L a day leaking in the fourth to seventh, give 169 L a guest (truly 100). Should every log of
+  eight weeks or fewer have the caution? This one meets neither reason, so it has none.
 
 ## Rules that must always hold
 1. In every replay, the starting water plus the inflow equals use, loss, overflow and the remaining

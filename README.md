@@ -33,7 +33,7 @@ example/ is a made-up house. Here is part of its report:
       None, in any replayed year.
 
 The plan runs from the last reading to the last booked night, or to `--until DATE`. Without
-`--today`, it goes by the machine's date. A leak that hasn't been seen to stop is planned for,
+`--today`, it goes by the machine's date. The latest leak is planned for until it has stopped,
 unless you pass `--leak-mended`. The exit code is 1 if any day falls below the reserve, and 2 if no
 plan could be made.
 
@@ -142,6 +142,9 @@ proofs end at the report's figures, and printing those is only tested.
   proposed ones (src/price.stet, src/report.stet).
 - For `--m3`, each amount is rounded to a multiple of 100 L that's less than 100 L away, and each
   row still adds up. If the nearest multiples add up, those are used (src/rounding.stet).
+- If any leak is found, the latest is either taken to be running or to have stopped. It's only taken
+  to have stopped if at least two measured periods follow the date when it was last seen. That they
+  rule it out is only tested (src/leaks.stet).
 
 ## What's only tested
 - That a plan orders water when it's needed, and no sooner, and stays as near the reserve as the
@@ -158,14 +161,17 @@ proofs end at the report's figures, and printing those is only tested.
 - The estimate, which src/regression.py makes with `statistics.linear_regression` and `median`. It
   runs in a sandbox, and its answer is checked for range on every run. That one leak or misreading
   isn't blamed on the guests is tested on generated logs, read daily or weekly. It can fail if few
-  periods are busy or few are quiet, where the report cautions you. It can also fail with no
-  caution, if a leak lasts through the quiet periods (REVIEWS.md, bug 2) or is little more than the
-  guests' use ordinarily varies by.
-- Finding leaks, and telling whether one has stopped. A leak that's still running can be left out of
-  the plan (REVIEWS.md, bug 1). Look for "assumed to go on" in the report.
+  periods are busy or few are quiet, where the report cautions you. A leak that's small, or lasts
+  over four weeks, can mislead the estimate without a caution. So can one that fills half or more
+  of a log of six to eight weeks.
+- Finding leaks, their rates, and which periods rule one out. A leak can still be misjudged either
+  way. A mended one stays in the plan while the periods are too busy, wet or rough to rule it out,
+  so pass `--leak-mended`, or loads may not fit. A running one can be taken to have stopped if
+  unlogged water hides it twice in a row, or if it was last seen at more than its usual rate.
 - The tank's geometry, reading and sorting the files, looking up a date's rain and deliveries,
   choosing and naming the past years, and matching dates to their rain.
-- That the proved code is given the right date, options, rates and price, that each figure is
-  printed in its row, and the exit code. test/seasons.py works out the built program's replays,
-  least room, warnings, low days and costs again, and checks its orders, for 52 made-up houses, each
-  with its reserve, with none and with `--m3`. Seven have part loads and a price.
+- That the proved code is given the right date, options, rates, leak and price, that each figure is
+  printed in its row, the plan's lines on a leak, and the exit code. test/seasons.py works out the
+  built program's replays, least room, warnings, low days and costs again, and checks its orders,
+  for 52 made-up houses, each with its reserve, with none and with `--m3`. Seven have part loads and
+  a price.

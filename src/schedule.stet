@@ -1,6 +1,6 @@
 // Chooses the days for deliveries. A day here is a position in the plan, counted from 0.
-import ./part_loads
-import ./sizes { PartLoads }
+import ./part_loads { PartLoads }
+import ./part_search
 import ./water { Day, Flows, Liters, Replay, Tank }
 
 pub data Outlook {
@@ -89,7 +89,7 @@ fn with_part_loads(outlook: Outlook, sold: PartLoads, whole: Plan, rival: Plan) 
   allowed = min(whole.lack(), rival.lack())
   if whole.rank(reserve, allowed) == (allowed, 0) { return whole }
   known = [whole.liters(outlook.load), rival.liters(outlook.load)]
-  found = tidied(outlook, sold, part_loads.searched(outlook, sold, known, allowed))
+  found = tidied(outlook, sold, part_search.searched(outlook, sold, known, allowed))
   best = if rival.rank(reserve, allowed) < found.rank(reserve, allowed) { rival } else { found }
   if best.rank(reserve, allowed) < whole.rank(reserve, allowed) { best } else { whole }
 }
@@ -100,7 +100,7 @@ fn tidied(outlook: Outlook, sold: PartLoads, take proposed: List<Liters>) -> Pla
 
   var liters = proposed
   loop {
-    best = put_off(outlook, with_liters(outlook, part_loads.enlarged(outlook, sold, liters)))
+    best = put_off(outlook, with_liters(outlook, part_search.enlarged(outlook, sold, liters)))
     if best.liters(outlook.load) == liters { return best }
     liters = best.liters(outlook.load)
   }

@@ -1,9 +1,9 @@
 // What cistern.json says: the facts about the house that don't change from day to day.
 import json { Json }
 import time { Date }
+import ./part_loads { PartLoads }
 import ./price { Price }
 import ./shape { Centimeters, Shape }
-import ./sizes { PartLoads }
 import ./water { Liters }
 
 // The wettest day ever measured had 1,825 mm. That much on the largest roof still fits in Liters.

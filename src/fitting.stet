@@ -1,8 +1,8 @@
-// Works out how large each day's order can be, once the days are chosen. The search for part loads
-// does that thousands of times, so this follows all the years side by side, and keeps only their
-// levels. What it proposes is replayed and checked in schedule.stet.
+// Fits each day's order to the room in the tank, once the days are chosen. The search for part
+// loads does that thousands of times, so this follows all the years side by side, and keeps only
+// their levels. What it proposes is replayed and checked in schedule.stet.
+import ./part_loads { PartLoads }
 import ./schedule { Outlook }
-import ./sizes { PartLoads }
 import ./water { Liters }
 
 // What to order on one day. Earlier orders leave room for `least`, and it takes what fits of
@@ -10,7 +10,7 @@ import ./water { Liters }
 pub data Wish { least: Size, most: Size }
 
 // The liters to order on each day, and what they come to over all days and years.
-pub data Sized { liters: List<Liters>, lack: Int = 0, shortfall: Int = 0, loads: Int = 0 }
+pub data Fitted { liters: List<Liters>, lack: Int = 0, shortfall: Int = 0, loads: Int = 0 }
 
 // Liters in 32 bits, so that a vector instruction takes twice as many years.
 type Amount = i32 where 0 <= it <= 1_000_000_000
@@ -23,7 +23,7 @@ data DayByYear {
   ceilings: List<Amount>,  // the most that the morning's level and the day's order may add up to
 }
 
-pub type Sizer {
+pub type Fitter {
   capacity: Amount,
   start: List<Amount>,
   reserve: Amount,
@@ -32,7 +32,7 @@ pub type Sizer {
   days: List<DayByYear>,
 }
 
-pub fn Sizer.new(outlook: Outlook, sold: PartLoads) -> Sizer {
+pub fn Fitter.new(outlook: Outlook, sold: PartLoads) -> Fitter {
   capacity = outlook.tank.capacity
   days = List.filled_by(outlook.max_loads.size, i => DayByYear {
     // Whatever is more than the tank holds overflows.
@@ -42,7 +42,7 @@ pub fn Sizer.new(outlook: Outlook, sold: PartLoads) -> Sizer {
     ceilings: List.filled(outlook.years.size, Amount(0)),
   })
 
-  Sizer {
+  Fitter {
     capacity: Amount(capacity),
     start: List.filled(outlook.years.size, Amount(outlook.tank.level)),
     reserve: Amount(outlook.reserve),
@@ -54,25 +54,25 @@ pub fn Sizer.new(outlook: Outlook, sold: PartLoads) -> Sizer {
 
 // Gives each day in turn the most that fits in every year and leaves room for the later days'
 // least. If the wishes can't all be met, some get less than their least.
-pub simd fn Sizer.sized(edit self, wishes: [Wish]) -> Sized {
+pub simd fn Fitter.fitted(edit self, wishes: [Wish]) -> Fitted {
   var highest = List.filled(@start.size, @capacity)
   for i in reverse 0..@days.size {
     @days[i].leave_room(edit highest, Amount(min(wishes[i].least, @capacity)), @capacity)
   }
 
-  var sized = Sized { liters: List.filled(@days.size, Liters(0)) }, levels = copy @start
+  var fitted = Fitted { liters: List.filled(@days.size, Liters(0)) }, levels = copy @start
   for i, day in @days {
     if wishes[i].most > 0 {
-      sized.liters[i] = @sold.most_within(min(wishes[i].most, day.room(levels, @capacity)), @load)
-      sized.loads += sized.liters[i].ceil_div(@load)
+      fitted.liters[i] = @sold.most_within(min(wishes[i].most, day.room(levels, @capacity)), @load)
+      fitted.loads += fitted.liters[i].ceil_div(@load)
     }
 
-    (lack, shortfall) = day.pass(edit levels, Amount(sized.liters[i]), @capacity, @reserve)
-    sized.lack += lack
-    sized.shortfall += shortfall
+    (lack, shortfall) = day.pass(edit levels, Amount(fitted.liters[i]), @capacity, @reserve)
+    fitted.lack += lack
+    fitted.shortfall += shortfall
   }
 
-  sized
+  fitted
 }
 
 // Takes the highest levels on this evening that leave room for the later orders, and turns them

@@ -41,9 +41,9 @@ test "an order takes the most that leaves room for a later one's least" {
   (least, first, second) = each((0, 30, 25), (30, 25, 30))
   quiet = Drawn { most: 0, arranged: 0, demand: 0, loss: 0, rains: [0, 0] }
   outlook = drawn_outlook(40, [quiet, Drawn { ..quiet, rains: [0, 1] }])
-  var sizer = Sizer(outlook, PartLoads { least_liters: 5, step_liters: 10 })
-  sized = sizer.sized([Wish { least: 5, most: 30 }, Wish { least, most: 30 }])
-  expect sized.liters == [first, second]
+  var fitter = Fitter(outlook, PartLoads { least_liters: 5, step_liters: 10 })
+  fitted = fitter.fitted([Wish { least: 5, most: 30 }, Wish { least, most: 30 }])
+  expect fitted.liters == [first, second]
 }
 
 test "whatever is wished for, the orders fit, and come to what the real replays do" (
@@ -53,12 +53,12 @@ test "whatever is wished for, the orders fit, and come to what the real replays 
   days: List<Drawn>,
 ) {
   outlook = drawn_outlook(level, days)
-  var sizer = Sizer(outlook, PartLoads { least_liters, step_liters })
+  var fitter = Fitter(outlook, PartLoads { least_liters, step_liters })
   least = each(0, least_liters, 40)
-  sized = sizer.sized(days.map(day => Wish { least: min(least, day.most), most: day.most }))
-  expect replayed(outlook, sized.liters) == (sized.lack, sized.shortfall)
-  expect sized.loads == sized.liters.sum(liters => Int(liters > 0) + Int(liters > 30))
-  expect every i, day in days { sized.liters[i] <= day.most }
+  fitted = fitter.fitted(days.map(day => Wish { least: min(least, day.most), most: day.most }))
+  expect replayed(outlook, fitted.liters) == (fitted.lack, fitted.shortfall)
+  expect fitted.loads == fitted.liters.sum(liters => Int(liters > 0) + Int(liters > 30))
+  expect every i, day in days { fitted.liters[i] <= day.most }
 }
 
 test "orders that fit are kept, and grow until one more liter wouldn't" (
@@ -66,9 +66,9 @@ test "orders that fit are kept, and grow until one more liter wouldn't" (
   days: List<Drawn>,
 ) {
   outlook = drawn_outlook(level, days)
-  var sizer = Sizer(outlook, PartLoads { least_liters: 1, step_liters: 1 })
-  before = sizer.sized(days.map(day => Wish { least: 0, most: day.most })).liters
-  after = sizer.sized(before.map(least => Wish { least, most: 60 * least.sign() })).liters
+  var fitter = Fitter(outlook, PartLoads { least_liters: 1, step_liters: 1 })
+  before = fitter.fitted(days.map(day => Wish { least: 0, most: day.most })).liters
+  after = fitter.fitted(before.map(least => Wish { least, most: 60 * least.sign() })).liters
   expect replayed(outlook, after) is not none
   for i, liters in after {
     expect liters >= before[i]

@@ -1,8 +1,8 @@
 // Sets the coming bookings against each past year's rain, ready for scheduling.
 import time { Date }
 import ./logbook { Logbook }
+import ./outlook { Outlook }
 import ./problem { Problem }
-import ./schedule { Outlook }
 import ./setup { Setup, Tanker }
 import ./water { Flows, Liters, Tank }
 

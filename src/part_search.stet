@@ -1,8 +1,8 @@
 // Proposes how many liters to order on each day, from a tanker that sells part loads.
 import random { Rng }
 import ./fitting { Fitted, Fitter, Wish }
+import ./outlook { Outlook }
 import ./part_loads { PartLoads }
-import ./schedule { Outlook }
 import ./water { Liters }
 
 const tries_per_tanker_day = 200  // from each start

@@ -1,5 +1,5 @@
 import ./fixtures { Guests, date, periods_of, price_of }
-import ./schedule { Outlook }
+import ./outlook { Outlook }
 import ./usage
 import ./water { Flows, Liters, Tank }
 

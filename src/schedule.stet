@@ -1,16 +1,8 @@
 // Chooses the days for deliveries. A day here is a position in the plan, counted from 0.
+import ./outlook { Outlook }
 import ./part_loads { PartLoads }
 import ./part_search
 import ./water { Day, Flows, Liters, Replay, Tank }
-
-pub data Outlook {
-  tank: Tank,
-  reserve: Liters,
-  load: Liters,
-  part_loads: PartLoads? = none,
-  max_loads: List<u8>,       // for each day, how many loads the tanker could bring
-  years: List<List<Flows>>,  // for each replayed year, each day's flows before any are proposed
-} where every year in years { year.size == max_loads.size }
 
 // What to order for each day, and how each year goes with it.
 pub data Plan {
@@ -384,13 +376,6 @@ fn Plan.after(self, outlook: Outlook, move: Move) -> Plan {
   if move.from is some(day) { liters[day] -= move.size }
   if move.to is some(day) { liters[day] += move.size }
   with_liters(outlook, liters)
-}
-
-fn Outlook.offers(self, day: Int, count: u8, part: Liters) -> Bool {
-  if count > @max_loads[day] { return false }
-  if part == 0 { return true }
-  sold = @part_loads else return false
-  count > 0 and part < @load and sold.most_within(part, @load) == part
 }
 
 pub spec fn is_sound(plan: Plan, outlook: Outlook) -> Bool {

@@ -11,9 +11,30 @@ pub data Outlook {
   years: List<List<Flows>>,  // for each replayed year, each day's flows before any are proposed
 } where every year in years { year.size == max_loads.size }
 
-pub fn Outlook.offers(self, day: Int, count: u8, part: Liters) -> Bool {
-  if count > @max_loads[day] { return false }
-  if part == 0 { return true }
-  sold = @part_loads else return false
-  count > 0 and part < @load and sold.most_within(part, @load) == part
+// Whether the tanker could bring an order of this many liters on that day. It comes in whole loads,
+// and whatever is left over has to be a part load that it sells.
+pub spec fn Outlook.can_bring(self, day: Int, liters: Int) -> Bool {
+  @max_loads.get(day) is some(count)
+    and liters <= count * @load
+    and if liters > 0 and liters % @load > 0 {
+      @part_loads is some(sold) and sold.sells(liters % @load, @load)
+    }
+}
+
+pub fn Outlook.offers(self, day: Int, liters: Size) -> Bool {
+  claim if result { @can_bring(day, liters) }
+
+  if liters > Int(@max_loads[day]) * @load { return false }
+  part = @part_load_in(liters)
+  part == 0 or (@part_loads is some(sold) and sold.most_within(part, @load) == part)
+}
+
+// Whether an order of this many liters leaves one of that day's loads unused.
+pub fn Outlook.has_spare_load(self, day: Int, liters: Liters) -> Bool {
+  liters + @load <= Int(@max_loads[day]) * @load
+}
+
+// The size of an order's part load, or 0 if it has none.
+pub fn Outlook.part_load_in(self, liters: Size) -> Liters {
+  if liters == 0 { 0 } else { liters % @load }
 }

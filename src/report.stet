@@ -80,7 +80,7 @@ pub fn assumptions(coming: Forecast, leak: Status?) -> Text {
 pub spec fn is_plan_for(coming: Forecast, plan: Plan) -> Bool {
   years = coming.outlook.years
   schedule.is_sound(plan, coming.outlook)
-    and coming.dates.size == plan.loads.size
+    and coming.dates.size == plan.orders.size
     and every year in years {
       every i, day in year { day.delivered == years[0][i].delivered }
     }
@@ -112,7 +112,7 @@ pub fn proposed(coming: Forecast, plan: Plan, prices: Price?) -> Text {
   proved require is_plan_for(coming, plan)
 
   var rows: List<List<Text>> = [["date", "loads", "liters", "least room"]]
-  has_parts = plan.parts.any(part => part > 0)
+  has_parts = plan.orders.any(amount => coming.outlook.part_load_in(amount) > 0)
   if has_parts { rows[0].push("part load") }
   if prices is not none { rows[0].push("euros") }
   for day, date in coming.dates {
@@ -122,7 +122,10 @@ pub fn proposed(coming: Forecast, plan: Plan, prices: Price?) -> Text {
       cells.push(if order.part > 0 { order.part.with_commas() } else { "-" })
     }
 
-    if prices is some(asked) { cells.push(euros(cost_on(coming, plan, day, asked))) }
+    if prices is some(asked) {
+      cells.push(euros(cost_of(order.liters, coming.outlook.load, asked)))
+    }
+
     rows.push(cells)
   }
 
@@ -142,41 +145,65 @@ data Bill { loads: Int = 0, liters: Int = 0, cost: Euros = 0 }
 
 fn bill(coming: Forecast, plan: Plan, prices: Price) -> Bill {
   proved require is_plan_for(coming, plan)
-  claim result.loads == plan.loads.sum()
-  claim result.liters == range_list(0, plan.loads.size)
-    .sum(day => schedule.liters_in(plan.loads[day], plan.parts[day], coming.outlook.load))
+  claim result.loads == plan.orders.sum(amount => loads_in(amount, coming.outlook.load))
+  claim result.liters == plan.orders.sum()
   claim result.cost.units
-    == range_list(0, plan.loads.size).sum(day => cents_on(coming, plan, day, prices))
+    == plan.orders.sum(amount => cents_for(amount, coming.outlook.load, prices))
 
   var all = Bill {}
-  for day, loads in plan.loads {
-    all.loads += loads
-    all.liters += plan.liters_on(day, coming.outlook.load)
-    all.cost += cost_on(coming, plan, day, prices)
+  for amount in plan.orders {
+    all.loads += amount.ceil_div(coming.outlook.load)
+    all.liters += amount
+    all.cost += cost_of(amount, coming.outlook.load, prices)
   }
 
   all
 }
 
-fn cost_on(coming: Forecast, plan: Plan, day: Int, prices: Price) -> Euros {
-  claim result.units == cents_on(coming, plan, day, prices)
+// What one day's order costs, if a whole load is `load`.
+fn cost_of(amount: Liters, load: Liters, prices: Price) -> Euros {
+  claim result.units == cents_for(amount, load, prices)
 
-  whole = prices.of_load(coming.outlook.load) * plan.whole_loads(day)
-  if plan.parts[day] > 0 { whole + prices.of_load(plan.parts[day]) } else { whole }
+  whole = prices.of_load(load) * (amount / load)
+  if amount % load > 0 { whole + prices.of_load(amount % load) } else { whole }
 }
 
-spec fn cents_on(coming: Forecast, plan: Plan, day: Int, prices: Price) -> Int {
-  count = Int(plan.loads.get(day) else 0)
-  part = plan.parts.get(day) else 0
-  whole = prices.cents_for(coming.outlook.load)
+spec fn cents_for(amount: Int, load: Int, prices: Price) -> Int {
+  (count, part) = (loads_in(amount, load), part_in(amount, load))
+  whole = prices.cents_for(load)
   if part == 0 { count * whole } else { (count - 1) * whole + prices.cents_for(part) }
 }
 
-data Order { loads: Int, liters: Int, room: Int, part: Int }
+// How many loads an order comes in, counting a part load as one.
+spec fn loads_in(amount: Int, load: Int) -> Int {
+  if load == 0 { 0 } else { amount / load + Int(part_in(amount, load) > 0) }
+}
+
+spec fn part_in(amount: Int, load: Int) -> Int {
+  if load == 0 { 0 } else { amount % load }
+}
+
+// This goes from the loads back to the liters, so it can't share a slip in splitting an order.
+spec fn liters_in(count: Int, part: Int, load: Int) -> Int {
+  if part == 0 { count * load } else { (count - 1) * load + part }
+}
+
+data Order { loads: Int, liters: Liters, room: Int, part: Int }
 
 fn order_on(coming: Forecast, plan: Plan, day: Int) -> Order? {
   proved require is_plan_for(coming, plan)
-  claim (result?.loads else 0) == plan.loads[day] and (result?.part else 0) == plan.parts[day]
+  claim (result?.loads else 0) == loads_in(plan.orders[day], coming.outlook.load)
+  claim (result?.part else 0) == part_in(plan.orders[day], coming.outlook.load)
+
+  // The loads that are shown make up the day's liters, and the tanker can bring them.
+  claim liters_in(result?.loads else 0, result?.part else 0, coming.outlook.load)
+    == plan.orders[day]
+  claim if result is some(order) {
+    0 < order.loads <= coming.outlook.max_loads[day]
+      and if order.part > 0 {
+        coming.outlook.part_loads is some(sold) and sold.sells(order.part, coming.outlook.load)
+      }
+  }
 
   // The owner is told to order just the water that was replayed, and the room shown holds it along
   // with that day's arranged deliveries.
@@ -194,13 +221,13 @@ fn order_on(coming: Forecast, plan: Plan, day: Int) -> Order? {
       and not fits_every_year(coming, plan, day, order.room + 1)
   }
 
-  loads = plan.loads[day]
-  if loads == 0 { return none }
+  amount = plan.orders[day]
+  if amount == 0 { return none }
   Order {
-    loads,
-    liters: plan.liters_on(day, coming.outlook.load),
+    loads: amount.ceil_div(coming.outlook.load),
+    liters: amount,
     room: least_room(coming, plan, day),
-    part: plan.parts[day],
+    part: coming.outlook.part_load_in(amount),
   }
 }
 

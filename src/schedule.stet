@@ -4,12 +4,8 @@ import ./part_loads { PartLoads }
 import ./part_search
 import ./water { Day, Flows, Liters, Replay, Tank }
 
-// What to order for each day, and how each year goes with it.
-pub data Plan {
-  loads: List<u8>,      // counting a part load as one
-  parts: List<Liters>,  // the size of the day's part load, or 0 if it has none
-  replays: List<Replay>,
-}
+// The liters to order for each day, and how each year goes with them.
+pub data Plan { orders: List<Liters>, replays: List<Replay> }
 
 // Looks for the least shortfall, among plans in which guests lack no more than they would with no
 // reserve, or with whole loads alone.
@@ -19,9 +15,8 @@ pub fn plan(outlook: Outlook) -> Plan {
   // Every liter that the owner pays for is replayed, and none spills on the day of an order.
   claim every year, replay in result.replays {
     every i, day in replay.days {
-      day.delivered - outlook.years[year][i].delivered
-          == liters_in(result.loads[i], result.parts[i], outlook.load)
-        and (result.loads[i] == 0 or day.overflow == 0)
+      day.delivered - outlook.years[year][i].delivered == result.orders[i]
+        and (result.orders[i] == 0 or day.overflow == 0)
     }
   }
 
@@ -80,7 +75,7 @@ fn with_part_loads(outlook: Outlook, sold: PartLoads, whole: Plan, rival: Plan) 
   reserve = outlook.reserve
   allowed = min(whole.lack(), rival.lack())
   if whole.rank(reserve, allowed) == (allowed, 0) { return whole }
-  known = [whole.liters(outlook.load), rival.liters(outlook.load)]
+  known = [whole.orders, rival.orders]
   found = tidied(outlook, sold, part_search.searched(outlook, sold, known, allowed))
   best = if rival.rank(reserve, allowed) < found.rank(reserve, allowed) { rival } else { found }
   if best.rank(reserve, allowed) < whole.rank(reserve, allowed) { best } else { whole }
@@ -90,11 +85,11 @@ fn with_part_loads(outlook: Outlook, sold: PartLoads, whole: Plan, rival: Plan) 
 fn tidied(outlook: Outlook, sold: PartLoads, take proposed: List<Liters>) -> Plan {
   claim is_sound(result, outlook)
 
-  var liters = proposed
+  var orders = proposed
   loop {
-    best = put_off(outlook, with_liters(outlook, part_search.enlarged(outlook, sold, liters)))
-    if best.liters(outlook.load) == liters { return best }
-    liters = best.liters(outlook.load)
+    best = put_off(outlook, checked(outlook, part_search.enlarged(outlook, sold, orders)))
+    if best.orders == orders { return best }
+    orders = best.orders
   }
 }
 
@@ -142,7 +137,7 @@ fn rearranged(outlook: Outlook, take start: Plan, allowed: Int) -> Plan {
   loop {
     var trial = copy best
     for day in reverse 0..outlook.max_loads.size {
-      while trial.loads[day] > 0 {
+      while trial.orders[day] > 0 {
         trial = trial.with_moved_load(outlook, day, allowed) else break
       }
     }
@@ -161,9 +156,9 @@ fn Plan.with_moved_load(self, outlook: Outlook, day: Int, allowed: Int) -> Plan?
 
   var best: Int? = none, best_rank = @rank(outlook.reserve, allowed)
   (lack, short) = (@lack(), best_rank.1)
-  (first, last) = reach(@loads, day)
+  (first, last) = reach(@orders, day)
   for other in first..=last {
-    if other == day or @loads[other] == outlook.max_loads[other] { continue }
+    if other == day or not outlook.has_spare_load(other, @orders[other]) { continue }
     effect = @preview(outlook, Move { size: outlook.load, from: day, to: other }) else continue
     rank = (max(lack + effect.lack, allowed), short + effect.shortfall)
     if rank < best_rank {
@@ -177,10 +172,10 @@ fn Plan.with_moved_load(self, outlook: Outlook, day: Int, allowed: Int) -> Plan?
 
 // The first and last days to which a load may move: those of the second order before it and the
 // second after. A longer move seldom helps, and trying them all would make a long plan slow.
-fn reach(loads: [u8], day: Int) -> (Int, Int) {
-  orders = List.filled_by(loads.size, i => i).filter(i => loads[i] > 0)
-  at = orders.count(order => order < day)
-  (orders.get(at - 2) else 0, orders.get(at + 2) else loads.size - 1)
+fn reach(orders: [Liters], day: Int) -> (Int, Int) {
+  order_days = List.filled_by(orders.size, i => i).filter(i => orders[i] > 0)
+  at = order_days.count(other => other < day)
+  (order_days.get(at - 2) else 0, order_days.get(at + 2) else orders.size - 1)
 }
 
 // Tops up and puts off until nothing changes, since a load that's added or moved can make another
@@ -191,9 +186,9 @@ fn settled(outlook: Outlook, take start: Plan) -> Plan {
 
   var best = start
   loop {
-    before = copy best.loads
+    before = copy best.orders
     best = put_off(outlook, topped_up(outlook, best))
-    if best.loads == before { return best }
+    if best.orders == before { return best }
   }
 }
 
@@ -204,21 +199,21 @@ fn topped_up(outlook: Outlook, take start: Plan) -> Plan {
   claim is_sound(result, outlook)
 
   var best = start
-  var chances = List<Size>()  // The day of each load that could still be ordered, latest last.
+  var chances = List<Size>()  // The days on which another load may still fit, latest last.
   for today, max_loads in outlook.max_loads {
     invariant is_sound(best, outlook)
 
-    chances.grow_by(max_loads - best.loads[today], today)
+    if max_loads > 0 { chances.push(today) }
     while best.is_low(today, outlook.reserve) {
       day = chances.last() else break
-      if best.changed(outlook, day, best.loads[day] + 1) is some(trial) {
+      if best.with_added_load(outlook, day) is some(trial) {
         // Rain may fill the tank between that day and this. Keep the chance for a later need.
         if not trial.improves_on(best, today, outlook.reserve) { break }
         best = trial
+      } else {
+        // A load that doesn't fit now never will, since more loads only raise the water.
+        _ = chances.pop()
       }
-
-      // A load that doesn't fit now never will, since more loads only raise the water.
-      _ = chances.pop()
     }
   }
 
@@ -232,12 +227,13 @@ fn put_off(outlook: Outlook, take start: Plan) -> Plan {
 
   var best = start
   for day in reverse 0..outlook.max_loads.size {
-    while best.whole_loads(day) > 0 {
+    part = outlook.part_load_in(best.orders[day])
+    while best.orders[day] > part {
       best = best.with_later_load(outlook, day, outlook.load) else break
     }
 
-    if best.parts[day] > 0 {
-      best = best.with_later_load(outlook, day, best.parts[day]) else continue
+    if part > 0 {
+      best = best.with_later_load(outlook, day, part) else continue
     }
   }
 
@@ -254,8 +250,8 @@ fn Plan.with_later_load(self, outlook: Outlook, day: Int, size: Liters) -> Plan?
   without = @preview(outlook, cancel) else panic("less water still fits")
   needed_on = without.first_shorter else return @after(outlook, cancel)
   for later in reverse day + 1..needed_on + 1 {
-    if @loads[later] == outlook.max_loads[later] { continue }
-    if size < outlook.load and @parts[later] > 0 { continue }
+    if not outlook.has_spare_load(later, @orders[later]) { continue }
+    if size < outlook.load and outlook.part_load_in(@orders[later]) > 0 { continue }
     move = Move { ..cancel, to: later }
     if @preview(outlook, move) is not none { return @after(outlook, move) }
   }
@@ -269,16 +265,14 @@ fn stocked_up(outlook: Outlook) -> Plan {
   claim is_sound(result, outlook)
 
   var best = without_loads(outlook)
-  for day in 0..outlook.max_loads.size {
-    while best.loads[day] < outlook.max_loads[day] {
-      best = best.changed(outlook, day, best.loads[day] + 1) else break
-    }
+  for day, max_loads in outlook.max_loads {
+    for _ in 0..max_loads { best = best.with_added_load(outlook, day) else break }
   }
 
   least = best.shortfall(outlook.reserve)
   for day in 0..outlook.max_loads.size {
-    while best.loads[day] > 0 {
-      trial = best.changed(outlook, day, best.loads[day] - 1) else panic("less water still fits")
+    while best.orders[day] > 0 {
+      trial = best.after(outlook, Move { size: outlook.load, from: day, to: none })
       if trial.shortfall(outlook.reserve) > least { break }
       best = trial
     }
@@ -290,46 +284,36 @@ fn stocked_up(outlook: Outlook) -> Plan {
 fn without_loads(outlook: Outlook) -> Plan {
   claim is_sound(result, outlook)
 
-  days = outlook.max_loads.size
-  with_loads(outlook, List.filled(days, u8(0)), List.filled(days, Liters(0)))
+  checked(outlook, List.filled(outlook.max_loads.size, Liters(0)))
 }
 
 // Makes a plan of what a search proposes. The searches aren't proved, so it's all checked here.
-fn with_liters(outlook: Outlook, liters: [Liters]) -> Plan {
-  require liters.size == outlook.max_loads.size
-  claim is_sound(result, outlook)
+fn checked(outlook: Outlook, take orders: List<Liters>) -> Plan {
+  require orders.size == outlook.max_loads.size
+  claim is_sound(result, outlook) and result.orders == old orders
 
-  loads = liters.map(amount => u8(amount.ceil_div(outlook.load)))
-  parts = liters.map(amount => Liters(amount % outlook.load))
-  for day, count in loads {
-    if not outlook.offers(day, count, parts[day]) { panic("the tanker brings what's proposed") }
+  for day, liters in orders {
+    if not outlook.offers(day, liters) { panic("the tanker brings what's proposed") }
   }
 
-  made = with_loads(outlook, loads, parts)
+  made = replayed(outlook, orders)
   if not made.fits(outlook.tank.capacity) { panic("what's proposed was sized to fit") }
   made
 }
 
-// Returns the plan with this many whole loads on that day, or none if the tanker can't bring them
-// or any of the plan's deliveries would no longer fit.
-fn Plan.changed(self, outlook: Outlook, day: Int, count: u8) -> Plan? {
-  proved require keeps_to_tanker(@loads, @parts, outlook)
+// Adds a whole load on that day. Returns none if the tanker can't bring it, or any of the plan's
+// deliveries would no longer fit.
+fn Plan.with_added_load(self, outlook: Outlook, day: Int) -> Plan? {
+  proved require is_sound(self, outlook)
   claim if result is some(changed) { is_sound(changed, outlook) }
 
-  if count > outlook.max_loads[day] { return none }
+  if not outlook.has_spare_load(day, @orders[day]) { return none }
 
   // It takes no replay to see that a load doesn't fit, and most fail on their own day.
-  added = Int(count) * outlook.load - @liters_on(day, outlook.load)
-  if added > 0 {
-    if added > @room_left(day, outlook.tank.capacity) { return none }
-    if @preview(outlook, Move { size: added, from: none, to: day }) is none { return none }
-  }
-
-  var loads = copy @loads, parts = copy @parts
-  loads[day] = count
-  parts[day] = 0
-  trial = with_loads(outlook, loads, parts)
-  if trial.fits(outlook.tank.capacity) { trial } else { none }
+  if outlook.load > @room_left(day, outlook.tank.capacity) { return none }
+  move = Move { size: outlook.load, from: none, to: day }
+  if @preview(outlook, move) is none { return none }
+  @after(outlook, move)
 }
 
 // Takes a load from one day to another. With no `from` it's a new load, and with no `to` it's
@@ -372,65 +356,46 @@ fn Plan.after(self, outlook: Outlook, move: Move) -> Plan {
   proved require is_sound(self, outlook)
   claim is_sound(result, outlook)
 
-  var liters = @liters(outlook.load)
-  if move.from is some(day) { liters[day] -= move.size }
-  if move.to is some(day) { liters[day] += move.size }
-  with_liters(outlook, liters)
+  var orders = copy @orders
+  if move.from is some(day) { orders[day] -= move.size }
+  if move.to is some(day) { orders[day] += move.size }
+  checked(outlook, orders)
 }
 
 pub spec fn is_sound(plan: Plan, outlook: Outlook) -> Bool {
   is_replay_of(plan, outlook)
-    and keeps_to_tanker(plan.loads, plan.parts, outlook)
+    and keeps_to_tanker(plan.orders, outlook)
     and has_room(plan, outlook.tank.capacity)
 }
 
 // Whether the plan replays every year in full, from the outlook's tank, with just its own loads.
 pub spec fn is_replay_of(plan: Plan, outlook: Outlook) -> Bool {
-  plan.loads.size == outlook.max_loads.size
+  plan.orders.size == outlook.max_loads.size
     and plan.replays.size == outlook.years.size
     and every year, replay in plan.replays {
-      is_year_of(replay, outlook.tank, outlook.years[year], plan.loads, plan.parts, outlook.load)
+      is_year_of(replay, outlook.tank, outlook.years[year], plan.orders)
     }
 }
 
-spec fn is_year_of(
-  replay: Replay,
-  tank: Tank,
-  year: [Flows],
-  loads: [u8],
-  parts: [Liters],
-  load: Liters,
-) -> Bool {
+spec fn is_year_of(replay: Replay, tank: Tank, year: [Flows], orders: [Liters]) -> Bool {
   replay.totals.start == tank.level
-    and replay.days.size == year.size == loads.size == parts.size
+    and replay.days.size == year.size == orders.size
     and every i, day in replay.days {
-      day.delivered == year[i].delivered + liters_in(loads[i], parts[i], load)
+      day.delivered == year[i].delivered + orders[i]
         and water.follows(day, tank.capacity, Flows { ..year[i], delivered: day.delivered })
     }
 }
 
-// This works out the liters itself. If it called `ordered`, a slip there would be in both the code
-// and its spec.
-pub spec fn liters_in(count: Int, part: Int, load: Int) -> Int {
-  if part == 0 { count * load } else { (count - 1) * load + part }
-}
-
-// Whether each day has no more loads than the tanker could bring, and any part load is one of them,
-// in a size that it sells.
-pub spec fn keeps_to_tanker(loads: [u8], parts: [Liters], outlook: Outlook) -> Bool {
-  loads.size == parts.size == outlook.max_loads.size and every i, count in loads {
-    count <= outlook.max_loads[i]
-      and if parts[i] > 0 {
-        count > 0 and outlook.part_loads is some(sold) and sold.sells(parts[i], outlook.load)
-      }
-  }
+pub spec fn keeps_to_tanker(orders: [Liters], outlook: Outlook) -> Bool {
+  orders.size == outlook.max_loads.size
+    and every day, liters in orders { outlook.can_bring(day, liters) }
 }
 
 // Whether, in every year, the tank can hold each proposed delivery on top of that day's rain.
 pub spec fn has_room(plan: Plan, capacity: Int) -> Bool {
   every replay in plan.replays {
-    replay.days.size == plan.loads.size and every i, day in replay.days {
-      if plan.loads[i] > 0 { day.start + day.rain + day.delivered <= capacity }
+    replay.days.size == plan.orders.size and every i, day in replay.days {
+      if plan.orders[i] > 0 { day.start + day.rain + day.delivered <= capacity }
     }
   }
 }
@@ -440,44 +405,27 @@ pub spec fn unmet_in_all(plan: Plan) -> Int {
   plan.replays.sum(replay => replay.days.sum(day => day.unmet))
 }
 
-fn ordered(count: u8, part: Liters, load: Liters) -> Int {
-  claim result == liters_in(count, part, load)
+fn replayed(outlook: Outlook, take orders: List<Liters>) -> Plan {
+  require orders.size == outlook.max_loads.size
+  claim is_replay_of(result, outlook) and result.orders == old orders
 
-  (Int(count) - Int(part > 0)) * load + part
-}
-
-pub fn Plan.whole_loads(self, day: Int) -> Int { Int(@loads[day]) - Int(@parts[day] > 0) }
-
-pub fn Plan.liters_on(self, day: Int, load: Liters) -> Int {
-  ordered(@loads[day], @parts[day], load)
-}
-
-fn Plan.liters(self, load: Liters) -> List<Liters> {
-  List.filled_by(@loads.size, day => Liters(@liters_on(day, load)))
-}
-
-fn with_loads(outlook: Outlook, take loads: List<u8>, take parts: List<Liters>) -> Plan {
-  require loads.size == parts.size == outlook.max_loads.size
-  claim is_replay_of(result, outlook) and result.loads == old loads and result.parts == old parts
-
-  liters = List.filled_by(loads.size, i => ordered(loads[i], parts[i], outlook.load))
   var replays = List<Replay>()
   for year in outlook.years {
     flows =
-      List.filled_by(year.size, i => Flows { ..year[i], delivered: year[i].delivered + liters[i] })
+      List.filled_by(year.size, i => Flows { ..year[i], delivered: year[i].delivered + orders[i] })
     replays.push(water.replay(outlook.tank, flows))
   }
 
-  Plan { loads, parts, replays }
+  Plan { orders, replays }
 }
 
 fn Plan.fits(self, capacity: Liters) -> Bool {
-  require every replay in @replays { replay.days.size == @loads.size }
+  require every replay in @replays { replay.days.size == @orders.size }
   claim result == has_room(self, capacity)
 
   for replay in @replays {
     for i, day in replay.days {
-      if @loads[i] > 0 and day.start + day.rain + day.delivered > capacity { return false }
+      if @orders[i] > 0 and day.start + day.rain + day.delivered > capacity { return false }
     }
   }
 
@@ -524,11 +472,11 @@ fn Plan.is_low(self, day: Int, reserve: Liters) -> Bool {
 
 // The days that end below the reserve in any year, in order.
 pub fn Plan.low_days(self, reserve: Liters) -> List<Int> {
-  require every replay in @replays { replay.days.size == @loads.size }
-  claim every i in 0..@loads.size {
+  require every replay in @replays { replay.days.size == @orders.size }
+  claim every i in 0..@orders.size {
     result.has(i)
       == any replay in @replays { replay.days[i].end < reserve or replay.days[i].unmet > 0 }
   }
 
-  List.filled_by(@loads.size, day => day).filter(day => @is_low(day, reserve))
+  List.filled_by(@orders.size, day => day).filter(day => @is_low(day, reserve))
 }

@@ -8,16 +8,16 @@ fn small(level: Liters, take max_loads: List<u8>, rains: [List<Liters>]) -> Outl
 
 test "nothing is ordered for a tank that ends exactly at the reserve" {
   chosen = plan(small(50, [1, 1, 1], [[0, 0, 0]]))
-  expect chosen.loads == [0, 0, 0] and chosen.low_days(20).is_empty()
+  expect chosen.orders == [0, 0, 0] and chosen.low_days(20).is_empty()
 }
 
 test "a load comes on the last tanker day that's in time" {
-  expect plan(small(50, [1, 0, 1, 0, 1], [[0, 0, 0, 0, 0]])).loads == [0, 0, 1, 0, 0]
+  expect plan(small(50, [1, 0, 1, 0, 1], [[0, 0, 0, 0, 0]])).orders == [0, 0, 50, 0, 0]
 }
 
 test "a load comes earlier if a wet year's storm would leave no room" {
   chosen = plan(small(50, [1, 0, 1, 0], [[0, 0, 0, 0], [0, 0, 60, 0]]))
-  expect chosen.loads == [1, 0, 0, 0] and chosen.low_days(20).is_empty()
+  expect chosen.orders == [50, 0, 0, 0] and chosen.low_days(20).is_empty()
 }
 
 test "the tank is stocked up early if a late load would block the next" {
@@ -27,7 +27,7 @@ test "the tank is stocked up early if a late load would block the next" {
     [[0, 0, 0, 0, 0, 0, 0, 0, 0, 0], [0, 0, 30, 0, 0, 10, 0, 0, 0, 0]],
   )
   expect topped_up(outlook, without_loads(outlook)).low_days(20) == [9]
-  expect plan(outlook).loads == [0, 1, 0, 0, 0, 0, 0, 0, 0, 1]
+  expect plan(outlook).orders == [0, 50, 0, 0, 0, 0, 0, 0, 0, 50]
   expect plan(outlook).low_days(20).is_empty()
 }
 
@@ -37,7 +37,7 @@ test "stocking up early for one storm doesn't bring the later loads forward" {
   for (day, liters) in [(2, 30), (5, 10)] { wet[day] = liters }
   var outlook = small(60, max_loads, [List.filled(16, Liters(0)), wet])
   for edit year in outlook.years { year[14].demand = 0 }
-  expect plan(outlook).loads == [0, 1, 0, 0, 0, 0, 0, 0, 0, 1, 0, 0, 0, 0, 0, 1]
+  expect plan(outlook).orders == [0, 50, 0, 0, 0, 0, 0, 0, 0, 50, 0, 0, 0, 0, 0, 50]
 }
 
 // A generated case found this.
@@ -83,15 +83,15 @@ test "a load that the loss would swallow is ordered once later loads make it use
 }
 
 test "a load that misses by a liter in one year waits, and the low days are named" {
-  expect plan(small(20, [1, 0, 1], [[0, 0, 0], [30, 0, 0]])).loads == [1, 0, 0]
+  expect plan(small(20, [1, 0, 1], [[0, 0, 0], [30, 0, 0]])).orders == [50, 0, 0]
 
   chosen = plan(small(20, [1, 0, 1], [[0, 0, 0], [31, 0, 0]]))
-  expect chosen.loads == [0, 0, 1] and chosen.low_days(20) == [0, 1]
+  expect chosen.orders == [0, 0, 50] and chosen.low_days(20) == [0, 1]
 }
 
 test "a day gets several loads if it needs them and the tanker can bring them" {
   outlook = Outlook { ..small(20, [9, 0, 0], [[0, 0, 0]]), load: 15 }
-  expect plan(outlook).loads == [2, 0, 0]
+  expect plan(outlook).orders == [30, 0, 0]
 }
 
 test "a day that's still low with 255 loads is named" {
@@ -102,7 +102,7 @@ test "a day that's still low with 255 loads is named" {
     reserve: 500,
   }
 
-  expect plan(outlook).loads == [255] and plan(outlook).low_days(500) == [0]
+  expect plan(outlook).orders == [255] and plan(outlook).low_days(500) == [0]
 }
 
 test "every one of a day's loads takes up room, on top of what's arranged" {
@@ -110,18 +110,19 @@ test "every one of a day's loads takes up room, on top of what's arranged" {
   var outlook = Outlook { ..small(0, [9], [[0]]), load: 15, reserve: 99 }
   outlook.years[0][0].delivered = arranged
   chosen = plan(outlook)
-  expect chosen.loads[0] == count and chosen.replays[0].totals.delivered == arranged + count * 15
+  expect chosen.orders[0] == count * 15
+  expect chosen.replays[0].totals.delivered == arranged + count * 15
 }
 
 test "no load is bought that rain would make useless" {
   var outlook = small(40, [1, 0, 0], [[0, 90, 0]])
   outlook.years[0][2].demand = 85
-  expect plan(outlook).loads == [0, 0, 0] and plan(outlook).low_days(20) == [2]
+  expect plan(outlook).orders == [0, 0, 0] and plan(outlook).low_days(20) == [2]
 }
 
 test "with no reserve, running dry still calls for a load" {
   outlook = Outlook { ..small(15, [1, 1], [[0, 0]]), reserve: 0 }
-  expect plan(outlook).loads == [0, 1]
+  expect plan(outlook).orders == [0, 50]
 }
 
 type Small = Int where 0 <= it <= 40
@@ -130,11 +131,7 @@ data Drawn { max_loads: Loads, arranged: Small, demand: Small, loss: Small, rain
 
 // Returns each day's shortfall over both years, or none if a load doesn't fit. With a reserve of 0,
 // that's what the guests lack.
-fn model(level: Int, load: Int, days: [Drawn], loads: [u8], reserve: Int = 20) -> List<Int>? {
-  model_of_orders(level, days, loads.map(count => count * load), reserve)
-}
-
-fn model_of_orders(level: Int, days: [Drawn], orders: [Int], reserve: Int) -> List<Int>? {
+fn model(level: Int, days: [Drawn], orders: [Liters], reserve: Int = 20) -> List<Int>? {
   var short = List.filled(days.size, 0)
   for year in 0..2 {
     var liters = level
@@ -167,31 +164,31 @@ test "loads fit, low days are named, and no further load would cure one" (
   days: List<Drawn>,
 ) {
   chosen = plan(drawn_outlook(level, load, days))
-  short = model(level, load, days, chosen.loads) else panic("a load doesn't fit")
+  short = model(level, days, chosen.orders) else panic("a load doesn't fit")
   low = chosen.low_days(20)
   expect low == List.filled_by(days.size, i => i).filter(i => short[i] > 0)
 
   for i, day in days {
-    if chosen.loads[i] == day.max_loads { continue }
-    var more = copy chosen.loads
-    more[i] += 1
-    if model(level, load, days, more) is some(after) { expect low.all(at => after[at] > 0) }
+    if chosen.orders[i] == day.max_loads * load { continue }
+    var more = copy chosen.orders
+    more[i] += load
+    if model(level, days, more) is some(after) { expect low.all(at => after[at] > 0) }
   }
 }
 
-fn expect_no_load_could_wait(level: Int, load: Int, days: [Drawn], loads: [u8], reserve: Int) {
-  short = model(level, load, days, loads, reserve) else panic("a load doesn't fit")
-  for day, count in loads {
-    if count == 0 { continue }
+fn expect_no_load_could_wait(level: Int, load: Int, days: [Drawn], orders: [Liters], reserve: Int) {
+  short = model(level, days, orders, reserve) else panic("a load doesn't fit")
+  for day, amount in orders {
+    if amount == 0 { continue }
     for later in day + 1..=days.size {  // A load that's put off past the end is canceled.
-      var other = copy loads
-      other[day] -= 1
+      var other = copy orders
+      other[day] -= load
       if later < days.size {
-        if other[later] == days[later].max_loads { continue }
-        other[later] += 1
+        if other[later] == days[later].max_loads * load { continue }
+        other[later] += load
       }
 
-      if model(level, load, days, other, reserve) is some(after) {
+      if model(level, days, other, reserve) is some(after) {
         expect any i, liters in after { liters > short[i] }
       }
     }
@@ -203,7 +200,7 @@ test "no load could be put off or canceled without leaving some day shorter" (
   load: Small,
   days: List<Drawn>,
 ) {
-  expect_no_load_could_wait(level, load, days, plan(drawn_outlook(level, load, days)).loads, 20)
+  expect_no_load_could_wait(level, load, days, plan(drawn_outlook(level, load, days)).orders, 20)
 }
 
 // Six weeks with a weekly tanker and a few storms. Here, far more often than in days that are drawn
@@ -235,9 +232,9 @@ test "guests lack no more than they would with no reserve, and still no load cou
     reserve = 1 + rng.below(40)
     days = stormy_weeks(edit rng)
     lacks = [reserve, 0].map(asked => {
-      loads = plan(drawn_outlook(level, 40, days, asked)).loads
-      expect_no_load_could_wait(level, 40, days, loads, asked)
-      (model(level, 40, days, loads, reserve: 0) else panic("a load doesn't fit")).sum()
+      orders = plan(drawn_outlook(level, 40, days, asked)).orders
+      expect_no_load_could_wait(level, 40, days, orders, asked)
+      (model(level, days, orders, reserve: 0) else panic("a load doesn't fit")).sum()
     })
 
     expect lacks[0] <= lacks[1]
@@ -261,15 +258,16 @@ test "a plan that serves the guests stays, and any other becomes the least short
     chosen = plan(outlook)
     reserved = least_short(outlook)
     if reserved.lack() <= allowed {
-      expect chosen.loads == reserved.loads
+      expect chosen.orders == reserved.orders
       continue
     }
 
     tried += 1
     for weeks in 0..64 {  // Each bit says whether one of the six weeks gets its load.
-      loads = List.filled_by(days.size, i => days[i].max_loads & u8(weeks >> (i / 7)))
-      lack = model(level, 40, days, loads, reserve: 0) else continue
-      short = model(level, 40, days, loads, reserve) else continue
+      orders =
+        List.filled_by(days.size, i => Liters(40 * (days[i].max_loads & u8(weeks >> (i / 7)))))
+      lack = model(level, days, orders, reserve: 0) else continue
+      short = model(level, days, orders, reserve) else continue
       expect lack.sum() > allowed or short.sum() >= chosen.shortfall(reserve)
     }
   }
@@ -301,29 +299,23 @@ fn House.amounts(self, day: Int) -> List<Int> {
   all
 }
 
-fn House.shortfalls(self, orders: [Int]) -> List<Int>? {
-  model_of_orders(@level, @days, orders, @reserve)
-}
+fn House.shortfalls(self, orders: [Liters]) -> List<Int>? { model(@level, @days, orders, @reserve) }
 
 // The lack and the shortfall in all, or none if an order doesn't fit.
-fn House.outcome(self, orders: [Int]) -> (Int, Int)? {
-  lacks = try model_of_orders(@level, @days, orders, 0)
+fn House.outcome(self, orders: [Liters]) -> (Int, Int)? {
+  lacks = try model(@level, @days, orders, 0)
   (lacks.sum(), (try @shortfalls(orders)).sum())
 }
 
-fn planned_orders(outlook: Outlook) -> List<Int> {
-  plan(outlook).liters(outlook.load).map(liters => Int(liters))
-}
-
-fn expect_no_worse_for_part_loads(house: House, orders: [Int]) {
+fn expect_no_worse_for_part_loads(house: House, orders: [Liters]) {
   outcome = house.outcome(orders) else panic("a load doesn't fit")
-  whole = planned_orders(Outlook { ..house.outlook(), part_loads: none })
+  whole = plan(Outlook { ..house.outlook(), part_loads: none }).orders
   expect orders == whole or (house.outcome(whole) is some(other) and outcome < other)
 
-  unreserved = planned_orders(Outlook { ..house.outlook(), reserve: 0 })
+  unreserved = plan(Outlook { ..house.outlook(), reserve: 0 }).orders
   expect house.outcome(unreserved) is some((lack, _)) and outcome.0 <= lack
 
-  var fullest = List.filled(orders.size, 0)
+  var fullest = List.filled(orders.size, Liters(0))
   for day in 0..orders.size {
     for amount in reverse house.amounts(day) {
       fullest[day] = amount
@@ -334,7 +326,7 @@ fn expect_no_worse_for_part_loads(house: House, orders: [Int]) {
   if house.outcome(fullest) == (0, 0) { expect outcome == (0, 0) }
 }
 
-fn House.is_only_cut_for_room(self, orders: [Int]) -> Bool {
+fn House.is_only_cut_for_room(self, orders: [Liters]) -> Bool {
   for day, amount in orders {
     if amount % @load == 0 { continue }
     var larger = copy orders
@@ -345,7 +337,7 @@ fn House.is_only_cut_for_room(self, orders: [Int]) -> Bool {
   true
 }
 
-fn expect_no_load_could_grow_or_wait(house: House, orders: [Int]) {
+fn expect_no_load_could_grow_or_wait(house: House, orders: [Liters]) {
   expect house.is_only_cut_for_room(orders)
   short = house.shortfalls(orders) else panic("a load doesn't fit")
   for day, amount in orders {
@@ -370,7 +362,7 @@ fn expect_no_load_could_grow_or_wait(house: House, orders: [Int]) {
 }
 
 fn expect_rules_for_part_loads(house: House) {
-  orders = planned_orders(house.outlook())
+  orders = plan(house.outlook()).orders
   expect_no_worse_for_part_loads(house, orders)
   expect_no_load_could_grow_or_wait(house, orders)
 }
@@ -407,7 +399,7 @@ test "part loads keep to their rules in stormy weeks" (seed: u64) {
 
 // Tries every order from that day on. Returns the least shortfall and then the fewest loads, among
 // the schedules in which guests lack no more than is allowed.
-fn House.best(self, edit orders: List<Int>, from: Int, allowed: Int) -> (Int, Int)? {
+fn House.best(self, edit orders: List<Liters>, from: Int, allowed: Int) -> (Int, Int)? {
   (lack, shortfall) = try @outcome(orders)
   var found = List<(Int, Int)>()
   if lack <= allowed and @is_only_cut_for_room(orders) {
@@ -435,13 +427,13 @@ test "with part loads, a short season gets the least shortfall, and then the few
     chosen = plan(house.outlook())
     whole = plan(Outlook { ..house.outlook(), part_loads: none })
     allowed = min(whole.lack(), plan(Outlook { ..house.outlook(), reserve: 0 }).lack())
-    var orders = List.filled(house.days.size, 0)
+    var orders = List.filled(house.days.size, Liters(0))
     (shortfall, loads) = house.best(edit orders, 0, allowed) else panic("the plan is one")
     expect chosen.shortfall(house.reserve) == shortfall
-    if chosen.liters(house.load) == whole.liters(house.load) { continue }
+    if chosen.orders == whole.orders { continue }
 
     tried += 1
-    expect chosen.loads.sum(count => Int(count)) == loads
+    expect chosen.orders.sum(amount => amount.ceil_div(house.load)) == loads
   }
 
   expect tried >= 75
@@ -451,14 +443,17 @@ test "a move's preview agrees with replaying all of it" (seed: u64) {
   house = stormy_house(seed)
   outlook = house.outlook()
   start = stocked_up(outlook)
-  orders = start.liters(house.load).map(liters => Int(liters))
+  orders = start.orders
   short = house.shortfalls(orders) else panic("a load doesn't fit")
   days: List<Int?> = [none, 1, 8, 15, 22, 29, 36]
   for from in days {
     for to in days {
       var other = copy orders
-      if from is some(day) { other[day] -= 15 }
-      if other.any(liters => liters < 0) { continue }
+      if from is some(day) {
+        if other[day] < 15 { continue }
+        other[day] -= 15
+      }
+
       if to is some(day) { other[day] += 15 }
 
       effect = start.preview(outlook, Move { size: 15, from, to })

@@ -1,6 +1,6 @@
 // Fits each day's order to the room in the tank, once the days are chosen. The search for part
 // loads does that thousands of times, so this follows all the years side by side, and keeps only
-// their levels. What it proposes is replayed and checked in schedule.stet.
+// their levels. What it proposes is replayed and checked in plans.stet.
 import ./outlook { Outlook }
 import ./part_loads { PartLoads }
 import ./water { Liters }

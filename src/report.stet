@@ -5,9 +5,9 @@ import zone
 import ./forecast { Forecast }
 import ./leaks { Finding, Status }
 import ./periods { History }
+import ./plans { Plan }
 import ./price { Euros, Price }
 import ./rounding
-import ./schedule { Plan }
 import ./usage { Usage }
 import ./water { Liters }
 
@@ -79,7 +79,7 @@ pub fn assumptions(coming: Forecast, leak: Status?) -> Text {
 // date, and every year has the same arranged deliveries.
 pub spec fn is_plan_for(coming: Forecast, plan: Plan) -> Bool {
   years = coming.outlook.years
-  schedule.is_sound(plan, coming.outlook)
+  plans.is_sound(plan, coming.outlook)
     and coming.dates.size == plan.orders.size
     and every year in years {
       every i, day in year { day.delivered == years[0][i].delivered }
@@ -310,7 +310,7 @@ fn worst_of(plan: Plan, day: Int, reserve: Liters) -> Worst {
   Worst {
     lowest: days.map(it => it.end).min() else panic("a forecast has a year"),
     unmet: days.map(it => it.unmet).max() else panic("a forecast has a year"),
-    low_replays: List.filled_by(days.size, i => i).filter(i => schedule.is_low(days[i], reserve)),
+    low_replays: List.filled_by(days.size, i => i).filter(i => plans.is_low(days[i], reserve)),
   }
 }
 

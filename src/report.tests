@@ -1,5 +1,6 @@
 import ./fixtures { Guests, date, periods_of, price_of }
 import ./outlook { Outlook }
+import ./schedule
 import ./usage
 import ./water { Flows, Liters, Tank }
 

@@ -26,7 +26,7 @@ test "the tank is stocked up early if a late load would block the next" {
     [0, 1, 0, 0, 1, 0, 0, 0, 0, 1],
     [[0, 0, 0, 0, 0, 0, 0, 0, 0, 0], [0, 0, 30, 0, 0, 10, 0, 0, 0, 0]],
   )
-  expect topped_up(outlook, without_loads(outlook)).low_days(20) == [9]
+  expect topped_up(outlook, plans.without_loads(outlook)).low_days(20) == [9]
   expect plan(outlook).orders == [0, 50, 0, 0, 0, 0, 0, 0, 0, 50]
   expect plan(outlook).low_days(20).is_empty()
 }
@@ -456,7 +456,7 @@ test "a move's preview agrees with replaying all of it" (seed: u64) {
 
       if to is some(day) { other[day] += 15 }
 
-      effect = start.preview(outlook, Move { size: 15, from, to })
+      effect = Move { size: 15, from, to }.preview(start, outlook)
       expect effect.map(it => (start.lack() + it.lack, short.sum() + it.shortfall))
         == house.outcome(other)
       after = house.shortfalls(other) else continue

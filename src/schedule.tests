@@ -1,4 +1,5 @@
 import random
+import ./water { Flows, Tank }
 
 // A tank of 100 liters, with a reserve of 20, loads of 50 and a demand of 10 a day.
 fn small(level: Liters, take max_loads: List<u8>, rains: [List<Liters>]) -> Outlook {

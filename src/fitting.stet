@@ -10,7 +10,7 @@ import ./water { Liters }
 pub data Wish { least: Size, most: Size }
 
 // The liters to order on each day, and what they come to over all days and years.
-pub data Fitted { liters: List<Liters>, lack: Int = 0, shortfall: Int = 0, loads: Int = 0 }
+pub data Fitted { orders: List<Liters>, lack: Int = 0, shortfall: Int = 0, loads: Int = 0 }
 
 // Liters in 32 bits, so that a vector instruction takes twice as many years.
 type Amount = i32 where 0 <= it <= 1_000_000_000
@@ -60,14 +60,14 @@ pub simd fn Fitter.fitted(edit self, wishes: [Wish]) -> Fitted {
     @days[i].leave_room(edit highest, Amount(min(wishes[i].least, @capacity)), @capacity)
   }
 
-  var fitted = Fitted { liters: List.filled(@days.size, Liters(0)) }, levels = copy @start
+  var fitted = Fitted { orders: List.filled(@days.size, Liters(0)) }, levels = copy @start
   for i, day in @days {
     if wishes[i].most > 0 {
-      fitted.liters[i] = @sold.most_within(min(wishes[i].most, day.room(levels, @capacity)), @load)
-      fitted.loads += fitted.liters[i].ceil_div(@load)
+      fitted.orders[i] = @sold.most_within(min(wishes[i].most, day.room(levels, @capacity)), @load)
+      fitted.loads += fitted.orders[i].ceil_div(@load)
     }
 
-    (lack, shortfall) = day.pass(edit levels, Amount(fitted.liters[i]), @capacity, @reserve)
+    (lack, shortfall) = day.pass(edit levels, Amount(fitted.orders[i]), @capacity, @reserve)
     fitted.lack += lack
     fitted.shortfall += shortfall
   }

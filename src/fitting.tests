@@ -43,7 +43,7 @@ test "an order takes the most that leaves room for a later one's least" {
   outlook = drawn_outlook(40, [quiet, Drawn { ..quiet, rains: [0, 1] }])
   var fitter = Fitter(outlook, PartLoads { least_liters: 5, step_liters: 10 })
   fitted = fitter.fitted([Wish { least: 5, most: 30 }, Wish { least, most: 30 }])
-  expect fitted.liters == [first, second]
+  expect fitted.orders == [first, second]
 }
 
 test "whatever is wished for, the orders fit, and come to what the real replays do" (
@@ -56,9 +56,9 @@ test "whatever is wished for, the orders fit, and come to what the real replays 
   var fitter = Fitter(outlook, PartLoads { least_liters, step_liters })
   least = each(0, least_liters, 40)
   fitted = fitter.fitted(days.map(day => Wish { least: min(least, day.most), most: day.most }))
-  expect replayed(outlook, fitted.liters) == (fitted.lack, fitted.shortfall)
-  expect fitted.loads == fitted.liters.sum(liters => Int(liters > 0) + Int(liters > 30))
-  expect every i, day in days { fitted.liters[i] <= day.most }
+  expect replayed(outlook, fitted.orders) == (fitted.lack, fitted.shortfall)
+  expect fitted.loads == fitted.orders.sum(liters => Int(liters > 0) + Int(liters > 30))
+  expect every i, day in days { fitted.orders[i] <= day.most }
 }
 
 test "orders that fit are kept, and grow until one more liter wouldn't" (
@@ -67,8 +67,8 @@ test "orders that fit are kept, and grow until one more liter wouldn't" (
 ) {
   outlook = drawn_outlook(level, days)
   var fitter = Fitter(outlook, PartLoads { least_liters: 1, step_liters: 1 })
-  before = fitter.fitted(days.map(day => Wish { least: 0, most: day.most })).liters
-  after = fitter.fitted(before.map(least => Wish { least, most: 60 * least.sign() })).liters
+  before = fitter.fitted(days.map(day => Wish { least: 0, most: day.most })).orders
+  after = fitter.fitted(before.map(least => Wish { least, most: 60 * least.sign() })).orders
   expect replayed(outlook, after) is not none
   for i, liters in after {
     expect liters >= before[i]

@@ -1,6 +1,6 @@
 // Changes a plan one load at a time, and keeps it sound.
 import ./outlook { Outlook }
-import ./plans { Plan, is_sound, shortfall }
+import ./plans { Goal, Plan, is_sound, shortfall }
 import ./water { Flows, Liters, Tank }
 
 // Takes a load from one day to another. With no `from` it's a new load, and with no `to` it's
@@ -51,7 +51,7 @@ pub fn Move.applied_to(self, plan: Plan, outlook: Outlook) -> Plan {
 
 // Adds a whole load on that day. Returns none if the tanker can't bring it, or any of the plan's
 // deliveries would no longer fit.
-pub fn with_added_load(plan: Plan, outlook: Outlook, day: Int) -> Plan? {
+pub fn with_added_load(outlook: Outlook, plan: Plan, day: Int) -> Plan? {
   proved require is_sound(plan, outlook)
   claim if result is some(changed) { is_sound(changed, outlook) }
 
@@ -80,11 +80,11 @@ pub fn put_off(outlook: Outlook, take start: Plan) -> Plan {
   for day in reverse 0..outlook.max_loads.size {
     part = outlook.part_load_in(best.orders[day])
     while best.orders[day] > part {
-      best = with_later_load(best, outlook, day, outlook.load) else break
+      best = with_later_load(outlook, best, day, outlook.load) else break
     }
 
     if part > 0 {
-      best = with_later_load(best, outlook, day, part) else continue
+      best = with_later_load(outlook, best, day, part) else continue
     }
   }
 
@@ -93,7 +93,7 @@ pub fn put_off(outlook: Outlook, take start: Plan) -> Plan {
 
 // Moves that day's load of this size later, or cancels it if no day needs it. Returns none if it
 // has to stay.
-fn with_later_load(plan: Plan, outlook: Outlook, day: Int, size: Liters) -> Plan? {
+fn with_later_load(outlook: Outlook, plan: Plan, day: Int, size: Liters) -> Plan? {
   proved require is_sound(plan, outlook)
   claim if result is some(changed) { is_sound(changed, outlook) }
 
@@ -112,17 +112,17 @@ fn with_later_load(plan: Plan, outlook: Outlook, day: Int, size: Liters) -> Plan
 
 // Moves one of that day's loads to the nearby day that ranks best. Returns none if it's best where
 // it is.
-pub fn with_moved_load(plan: Plan, outlook: Outlook, day: Int, allowed: Int) -> Plan? {
+pub fn with_moved_load(outlook: Outlook, plan: Plan, day: Int, goal: Goal) -> Plan? {
   proved require is_sound(plan, outlook)
   claim if result is some(changed) { is_sound(changed, outlook) }
 
-  var best: Int? = none, best_rank = plan.rank(outlook.reserve, allowed)
-  (lack, short) = (plan.lack(), best_rank.1)
+  (lack, short) = (plan.lack(), plan.shortfall(goal.reserve))
+  var best: Int? = none, best_rank = goal.rank(lack, short)
   (first, last) = reach(plan.orders, day)
   for other in first..=last {
     if other == day or not outlook.has_spare_load(other, plan.orders[other]) { continue }
     effect = Move { size: outlook.load, from: day, to: other }.preview(plan, outlook) else continue
-    rank = (max(lack + effect.lack, allowed), short + effect.shortfall)
+    rank = goal.rank(lack + effect.lack, short + effect.shortfall)
     if rank < best_rank {
       best_rank = rank
       best = other

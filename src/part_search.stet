@@ -1,8 +1,10 @@
-// Proposes how many liters to order on each day, from a tanker that sells part loads.
+// Searches for a plan, for a tanker that sells part loads.
 import random { Rng }
 import ./fitting { Fitted, Fitter, Wish }
+import ./moves
 import ./outlook { Outlook }
 import ./part_loads { PartLoads }
+import ./plans { Goal, Plan, Rank, is_sound }
 import ./water { Liters }
 
 const tries_per_tanker_day = 200  // from each start
@@ -13,45 +15,65 @@ const tries_per_tanker_day = 200  // from each start
 const max_work = 1_500_000_000
 const work_per_day = 30
 
-// Improves on these plans, and on the one that takes the most that fits on every tanker day. The
+// Each of `known` is the orders of a plan to start from.
+pub fn best_plan(outlook: Outlook, sold: PartLoads, known: [List<Liters>], goal: Goal) -> Plan {
+  claim is_sound(result, outlook)
+
+  enlarged_and_put_off(outlook, sold, searched(outlook, sold, known, goal))
+}
+
+// Enlarges part loads and puts loads off until nothing changes. Neither leaves any day shorter.
+fn enlarged_and_put_off(outlook: Outlook, sold: PartLoads, take start: List<Liters>) -> Plan {
+  claim is_sound(result, outlook)
+
+  var orders = start
+  loop {
+    best = moves.put_off(outlook, plans.checked(outlook, enlarged(outlook, sold, orders)))
+    if best.orders == orders { return best }
+    orders = best.orders
+  }
+}
+
+// Makes each part load as large as it can be, up to a whole one, with every order still fitting.
+fn enlarged(outlook: Outlook, sold: PartLoads, orders: [Liters]) -> List<Liters> {
+  var fitter = Fitter(outlook, sold)
+  fitter.fitted(orders.map(liters => at_least(liters, outlook.load))).orders
+}
+
+// Improves on these orders, and on those that take the most that fits on every tanker day. The
 // result ranks no worse than any of them.
-pub fn searched(
-  outlook: Outlook,
-  sold: PartLoads,
-  known: [List<Liters>],
-  allowed: Int,
-) -> List<Liters> {
+fn searched(outlook: Outlook, sold: PartLoads, known: [List<Liters>], goal: Goal) -> List<Liters> {
   load = outlook.load
   var fitter = Fitter(outlook, sold)
   fullest = fitter.fitted(outlook.max_loads.map(count => Wish { least: 0, most: count * load }))
 
   // Loads that may shrink are easier to improve on, but only those that can't are sure to do as
   // well.
-  plans = known + [fullest.liters]
-  starts = plans.map(plan => plan.map(liters => up_to(liters.ceil_div(load), load, sold)))
-    + plans.map(plan => plan.map(liters => at_least(liters, load)))
+  all = known + [fullest.orders]
+  starts = all.map(orders => orders.map(liters => up_to(liters.ceil_div(load), load, sold)))
+    + all.map(orders => orders.map(liters => at_least(liters, load)))
 
   days = outlook.max_loads.size
   tanker_days = List.filled_by(days, day => day).filter(day => outlook.max_loads[day] > 0)
-  if tanker_days.is_empty() { return fullest.liters }
-  ranks = starts.map(start => rank(fitter.fitted(start), allowed))
+  if tanker_days.is_empty() { return fullest.orders }
+  ranks = starts.map(start => rank(fitter.fitted(start), goal))
   tries_left = max_work / (days * (outlook.years.size + work_per_day))
-  var search = Search { fitter, sold, allowed, tanker_days, tries_left, rng: random.new(0) }
+  var search = Search { fitter, sold, goal, tanker_days, tries_left, rng: random.new(0) }
 
   // The best start comes first, since a long plan may use up all the tries on it.
   var best = fullest
   for i in List.filled_by(starts.size, it => it).sorted_by(it => ranks[it]) {
     found = search.improved(outlook, starts[i])
-    if rank(found, allowed) < rank(best, allowed) { best = found }
+    if rank(found, goal) < rank(best, goal) { best = found }
   }
 
-  best.liters
+  best.orders
 }
 
 data Search {
   fitter: Fitter,
   sold: PartLoads,
-  allowed: Int,
+  goal: Goal,
   tanker_days: List<Int>,
   tries_left: Int,
   rng: Rng,
@@ -69,18 +91,18 @@ fn Search.improved(edit self, outlook: Outlook, take start: List<Wish>) -> Fitte
     var changed = copy wishes
     change = changes[@rng.below(changes.size)]
     for day in nearby(@tanker_days, change.max_days, edit @rng) {
-      count = change.count_after(best.liters[day].ceil_div(load), outlook.max_loads[day], edit @rng)
+      count = change.count_after(best.orders[day].ceil_div(load), outlook.max_loads[day], edit @rng)
       changed[day] = change.wish(count, load, @sold, edit @rng)
     }
 
     // Keeping a tie lets loads drift to where a later change can save one. But a narrowed wish
     // would get in its way.
     trial = @fitter.fitted(changed)
-    (before, after) = (rank(best, @allowed), rank(trial, @allowed))
+    (before, after) = (rank(best, @goal), rank(trial, @goal))
     if after > before or (after == before and change != :any_size) { continue }
 
     // A wish that wasn't met mustn't go on taking room from the days before it.
-    for day, liters in trial.liters {
+    for day, liters in trial.orders {
       if liters < changed[day].least { changed[day] = up_to(liters.ceil_div(load), load, @sold) }
     }
 
@@ -91,15 +113,9 @@ fn Search.improved(edit self, outlook: Outlook, take start: List<Wish>) -> Fitte
   best
 }
 
-// Makes each part load as large as it can be, up to a whole one, with every order still fitting.
-pub fn enlarged(outlook: Outlook, sold: PartLoads, plan: [Liters]) -> List<Liters> {
-  var fitter = Fitter(outlook, sold)
-  fitter.fitted(plan.map(liters => at_least(liters, outlook.load))).liters
-}
-
-// Lower is better. What guests lack beyond `allowed` counts before any shortfall.
-fn rank(fitted: Fitted, allowed: Int) -> (Int, Int, Int) {
-  (max(fitted.lack, allowed), fitted.shortfall, fitted.loads)
+// Lower is better. Of two plans that serve as well, the one with fewer loads wins.
+fn rank(fitted: Fitted, goal: Goal) -> (Rank, Int) {
+  (goal.rank(fitted.lack, fitted.shortfall), fitted.loads)
 }
 
 // Picks a few of these days, mostly one after another.

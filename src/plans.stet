@@ -109,10 +109,19 @@ pub fn Plan.lack(self) -> Int {
   @replays.sum(replay => replay.days.sum(day => day.unmet))
 }
 
-// Lower is better. What guests lack beyond `allowed` counts before any shortfall.
-pub fn Plan.rank(self, reserve: Liters, allowed: Int) -> (Int, Int) {
-  (max(@lack(), allowed), @shortfall(reserve))
+// What a search aims for: to keep the reserve, with guests lacking no more than is allowed.
+pub data Goal { reserve: Liters, allowed_lack: Int }
+
+// Lower is better. What guests lack beyond what's allowed counts before any shortfall.
+pub data Rank { excess_lack: Int, shortfall: Int }
+
+pub Rank is Ordered
+
+pub fn Goal.rank(self, lack: Int, short: Int) -> Rank {
+  Rank { excess_lack: max(lack - @allowed_lack, 0), shortfall: short }
 }
+
+pub fn Plan.rank(self, goal: Goal) -> Rank { goal.rank(@lack(), @shortfall(goal.reserve)) }
 
 // With a reserve of 0, a day on which guests go without is still low.
 pub fn is_low(day: Day, reserve: Liters) -> Bool { shortfall(day, reserve) > 0 }

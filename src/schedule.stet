@@ -1,10 +1,8 @@
 // Chooses among the plans that the searches find, so that the guests come first.
-import ./moves
 import ./outlook { Outlook }
 import ./part_loads { PartLoads }
 import ./part_search
-import ./plans { Plan, is_sound, unmet_in_all }
-import ./water { Liters }
+import ./plans { Goal, Plan, is_sound, unmet_in_all }
 import ./whole_search
 
 // Looks for the least shortfall, among plans in which guests lack no more than they would with no
@@ -24,7 +22,7 @@ pub fn plan(outlook: Outlook) -> Plan {
   claim unmet_in_all(result)
     <= unmet_in_all(whole_search.best_plan(Outlook { ..outlook, part_loads: none }))
   claim if outlook.part_loads is some(sold) {
-    unreserved = unmet_in_all(for_guests(Outlook { ..outlook, reserve: 0 }, sold))
+    unreserved = unmet_in_all(unreserved_plan(Outlook { ..outlook, reserve: 0 }, sold))
     unmet_in_all(result) <= unreserved
       and (outlook.reserve > 0 or unmet_in_all(result) == unreserved)
   } else {
@@ -32,10 +30,16 @@ pub fn plan(outlook: Outlook) -> Plan {
   }
 
   sold = outlook.part_loads else return whole_search.best_plan(outlook)
-  if outlook.reserve == 0 { return for_guests(outlook, sold) }
+  if outlook.reserve == 0 { return unreserved_plan(outlook, sold) }
   whole = whole_search.best_plan(Outlook { ..outlook, part_loads: none })
-  if whole.lack() == 0 { return with_part_loads(outlook, sold, whole, rival: whole) }
-  with_part_loads(outlook, sold, whole, rival: for_guests(Outlook { ..outlook, reserve: 0 }, sold))
+
+  // If guests lack nothing, giving up the reserve can't serve them better.
+  if whole.lack() == 0 {
+    return with_part_loads(outlook, sold, whole, unreserved: none)
+  }
+
+  unreserved = unreserved_plan(Outlook { ..outlook, reserve: 0 }, sold)
+  with_part_loads(outlook, sold, whole, unreserved)
 }
 
 // The reserve is there to protect the guests, so asking for one never costs them water.
@@ -56,40 +60,28 @@ pub proof fn part_loads_cost_guests_nothing(outlook: Outlook) {
 }
 
 // The plan, with part loads, for an outlook that has no reserve.
-fn for_guests(outlook: Outlook, sold: PartLoads) -> Plan {
+fn unreserved_plan(outlook: Outlook, sold: PartLoads) -> Plan {
   claim is_sound(result, outlook)
   claim unmet_in_all(result)
     <= unmet_in_all(whole_search.best_plan(Outlook { ..outlook, part_loads: none }))
 
   whole = whole_search.best_plan(Outlook { ..outlook, part_loads: none })
-  with_part_loads(outlook, sold, whole, rival: whole)
+  with_part_loads(outlook, sold, whole, unreserved: none)
 }
 
-// Looks for a plan in which guests lack no more than in either of these. The plan of whole loads
-// stays unless another has less lack or less shortfall.
-fn with_part_loads(outlook: Outlook, sold: PartLoads, whole: Plan, rival: Plan) -> Plan {
-  proved require is_sound(whole, outlook) and is_sound(rival, outlook)
+// Keeps the plan of whole loads, unless another has less lack or less shortfall. If the plan with
+// no reserve is given, guests lack no more than in that one either.
+fn with_part_loads(outlook: Outlook, sold: PartLoads, whole: Plan, unreserved: Plan?) -> Plan {
+  proved require is_sound(whole, outlook) and is_sound(unreserved else whole, outlook)
   claim is_sound(result, outlook)
-  claim unmet_in_all(result) <= min(unmet_in_all(whole), unmet_in_all(rival))
+  claim unmet_in_all(result) <= min(unmet_in_all(whole), unmet_in_all(unreserved else whole))
 
-  reserve = outlook.reserve
-  allowed = min(whole.lack(), rival.lack())
-  if whole.rank(reserve, allowed) == (allowed, 0) { return whole }
-  known = [whole.orders, rival.orders]
-  found = tidied(outlook, sold, part_search.searched(outlook, sold, known, allowed))
-  best = if rival.rank(reserve, allowed) < found.rank(reserve, allowed) { rival } else { found }
-  if best.rank(reserve, allowed) < whole.rank(reserve, allowed) { best } else { whole }
-}
+  if whole.lack() == 0 and whole.shortfall(outlook.reserve) == 0 { return whole }
 
-// Enlarges part loads and puts loads off until nothing changes. Neither leaves any day shorter.
-fn tidied(outlook: Outlook, sold: PartLoads, take proposed: List<Liters>) -> Plan {
-  claim is_sound(result, outlook)
-
-  var orders = proposed
-  loop {
-    best =
-      moves.put_off(outlook, plans.checked(outlook, part_search.enlarged(outlook, sold, orders)))
-    if best.orders == orders { return best }
-    orders = best.orders
-  }
+  // The search is random, so a second start helps even if it's from the same plan.
+  second = unreserved else whole
+  goal = Goal { reserve: outlook.reserve, allowed_lack: min(whole.lack(), second.lack()) }
+  found = part_search.best_plan(outlook, sold, [whole.orders, second.orders], goal)
+  best = if second.rank(goal) < found.rank(goal) { second } else { found }
+  if best.rank(goal) < whole.rank(goal) { best } else { whole }
 }

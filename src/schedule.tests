@@ -1,6 +1,6 @@
 import random
 import ./moves { Move }
-import ./water { Flows, Tank }
+import ./water { Flows, Liters, Tank }
 
 type Small = Int where 0 <= it <= 40
 type Loads = u8 where it <= 4

@@ -1,7 +1,7 @@
 // Searches for a plan of whole loads.
 import ./moves { Move }
 import ./outlook { Outlook }
-import ./plans { Plan, is_sound, shortfall, unmet_in_all }
+import ./plans { Goal, Plan, is_sound, shortfall, unmet_in_all }
 import ./water { Liters }
 
 // Looks for the least shortfall, among plans of whole loads in which guests lack no more than they
@@ -14,17 +14,13 @@ pub fn best_plan(outlook: Outlook) -> Plan {
   reserved = least_short(outlook)
   if outlook.reserve == 0 or reserved.lack() == 0 { return reserved }
   unreserved = least_short(Outlook { ..outlook, reserve: 0 })
-  allowed = unreserved.lack()
-  if reserved.lack() <= allowed { return reserved }
+  goal = Goal { reserve: outlook.reserve, allowed_lack: unreserved.lack() }
+  if reserved.lack() <= goal.allowed_lack { return reserved }
 
   // Either can be the nearer to the best plan, but only the first is sure to serve the guests.
-  first = rearranged(outlook, unreserved, allowed)
-  second = rearranged(outlook, reserved, allowed)
-  if second.rank(outlook.reserve, allowed) < first.rank(outlook.reserve, allowed) {
-    second
-  } else {
-    first
-  }
+  first = moved_to_better_days(outlook, unreserved, goal)
+  second = moved_to_better_days(outlook, reserved, goal)
+  if second.rank(goal) < first.rank(goal) { second } else { first }
 }
 
 // Orders loads as late as it can, unless ordering ahead would leave the tank less short. A liter
@@ -33,35 +29,36 @@ pub fn least_short(outlook: Outlook) -> Plan {
   claim is_sound(result, outlook)
 
   late = topped_up(outlook, plans.without_loads(outlook))
-  if late.shortfall(outlook.reserve) == 0 { return settled(outlook, late) }
+  if late.shortfall(outlook.reserve) == 0 { return topped_up_and_put_off(outlook, late) }
   early = topped_up(outlook, stocked_up(outlook))
   is_early_better = early.shortfall(outlook.reserve) < late.shortfall(outlook.reserve)
-  settled(outlook, if is_early_better { early } else { late })
+  topped_up_and_put_off(outlook, if is_early_better { early } else { late })
 }
 
 // Moves loads earlier or later, one at a time, for as long as that gives the plan a better rank.
-fn rearranged(outlook: Outlook, take start: Plan, allowed: Int) -> Plan {
+fn moved_to_better_days(outlook: Outlook, take start: Plan, goal: Goal) -> Plan {
   proved require is_sound(start, outlook)
-  claim is_sound(result, outlook) and unmet_in_all(result) <= max(unmet_in_all(old start), allowed)
+  claim is_sound(result, outlook)
+  claim unmet_in_all(result) <= max(unmet_in_all(old start), goal.allowed_lack)
 
   var best = start
   loop {
     var trial = copy best
     for day in reverse 0..outlook.max_loads.size {
       while trial.orders[day] > 0 {
-        trial = moves.with_moved_load(trial, outlook, day, allowed) else break
+        trial = moves.with_moved_load(outlook, trial, day, goal) else break
       }
     }
 
-    trial = settled(outlook, trial)
-    if trial.rank(outlook.reserve, allowed) >= best.rank(outlook.reserve, allowed) { return best }
+    trial = topped_up_and_put_off(outlook, trial)
+    if trial.rank(goal) >= best.rank(goal) { return best }
     best = trial
   }
 }
 
 // Tops up and puts off until nothing changes, since a load that's added or moved can make another
 // one useful, or needless.
-fn settled(outlook: Outlook, take start: Plan) -> Plan {
+fn topped_up_and_put_off(outlook: Outlook, take start: Plan) -> Plan {
   proved require is_sound(start, outlook)
   claim is_sound(result, outlook)
 
@@ -87,7 +84,7 @@ fn topped_up(outlook: Outlook, take start: Plan) -> Plan {
     if max_loads > 0 { chances.push(today) }
     while best.is_low(today, outlook.reserve) {
       day = chances.last() else break
-      if moves.with_added_load(best, outlook, day) is some(trial) {
+      if moves.with_added_load(outlook, best, day) is some(trial) {
         // Rain may fill the tank between that day and this. Keep the chance for a later need.
         if not improves_on(trial, best, today, outlook.reserve) { break }
         best = trial
@@ -114,7 +111,7 @@ fn stocked_up(outlook: Outlook) -> Plan {
 
   var best = plans.without_loads(outlook)
   for day, max_loads in outlook.max_loads {
-    for _ in 0..max_loads { best = moves.with_added_load(best, outlook, day) else break }
+    for _ in 0..max_loads { best = moves.with_added_load(outlook, best, day) else break }
   }
 
   least = best.shortfall(outlook.reserve)

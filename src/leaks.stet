@@ -1,7 +1,8 @@
 // Points out the periods whose readings the estimated use doesn't explain.
 import time { Date }
-import ./periods { Period, joined }
-import ./usage { Usage, stretch_days }
+import ./periods { Period, joined, joined_if_alike }
+import ./usage { Usage }
+import ./weeks
 
 pub type Kind =
   | leak     // water went missing
@@ -34,8 +35,8 @@ fn separate_findings(history: [Period], rates: Usage) -> List<Finding> {
       found.push(Finding { kind: :misread, period, missing: missing(period, rates) })
       next += 1
     } else {
-      stretch = last_stretch(history[ordinary_since..next])
-      finding = judge(period, rates) else judge(stretch, rates) else continue
+      week = weeks.reach_back_a_week(history[ordinary_since..next])
+      finding = judge(period, rates) else judge(week, rates) else continue
       if found.last() is some(last)
           and lull(last, history[ordinary_since..next - 1], finding, rates) is some(between) {
         found.push(between)
@@ -54,11 +55,11 @@ fn separate_findings(history: [Period], rates: Usage) -> List<Finding> {
 // days between two leaks as a leak too, unless they cancel the second out.
 fn lull(before: Finding, ordinary: [Period], after: Finding, rates: Usage) -> Finding? {
   if before.kind != :leak or after.kind != :leak or ordinary.is_empty() { return none }
-  period = last_stretch(ordinary)
+  period = weeks.reach_back_a_week(ordinary)
   liters = missing(period, rates)
   is_lull = period.from == before.period.to
     and period.to == after.period.from
-    and period.days() < stretch_days
+    and period.days() < weeks.days
     and [before.period, period, after.period].all(it => it.is_measured())
     and liters + after.missing > 0
   if is_lull { Finding { kind: :leak, period, missing: liters } } else { none }
@@ -98,7 +99,7 @@ fn ongoing(history: [Period], rates: Usage) -> Finding? {
       measured_since(history, leaks[i - 1].period.to.date) >= 2
     }
 
-    leak = last_week(leaks[..i + 1], rates)
+    leak = at_latest_rate(leaks[..i + 1], rates)
     if not has_stopped(leak, evidence, rates) { going_on.push(leak) }
   }
 
@@ -115,12 +116,12 @@ spec fn measured_since(history: [Period], date: Date) -> Int {
 
 // One day gives only a rough rate. So this joins the last leak with those just before it, until it
 // has a week, or the rate plainly changes.
-fn last_week(leaks: [Finding], rates: Usage) -> Finding {
+fn at_latest_rate(leaks: [Finding], rates: Usage) -> Finding {
   claim result.period.to == leaks[leaks.size - 1].period.to
 
   var latest = leaks[leaks.size - 1]
   for earlier in reverse leaks[..leaks.size - 1] {
-    if latest.period.days() >= stretch_days { break }
+    if latest.period.days() >= weeks.days { break }
     both = earlier.followed_by(latest) else break
     change = latest.missing - both.per_day() * latest.period.days()
     if change.abs() > allowance(latest.period, rates) { break }
@@ -137,26 +138,25 @@ fn has_stopped(leak: Finding, evidence: [Period], rates: Usage) -> Bool {
   }
 
   since = evidence.filter(period => period.from.date >= leak.period.to.date)
-  for start in 0..since.size {
-    for days in [1, stretch_days] {
-      first = lasting(since[start..], days) else continue
-      second = lasting(since[start + first.size..], days) else continue
-      if rules_out(first, leak, rates) and rules_out(second, leak, rates) { return true }
+  for start in 0..since.size - 1 {
+    run = since[start..]
+    if two_periods_rule_out(run, leak, rates) or two_weeks_rule_out(run, leak, rates) {
+      return true
     }
   }
 
   false
 }
 
-// The fewest periods from the start that last so many days, or none if they all last fewer.
-fn lasting(run: [Period], days: Int) -> [Period]? {
-  var total = 0
-  for i, period in run {
-    total += period.days()
-    if total >= days { return run[..i + 1] }
-  }
+// This and the next judge just the start of the run.
+fn two_periods_rule_out(run: [Period], leak: Finding, rates: Usage) -> Bool {
+  rules_out(run[0..1], leak, rates) and rules_out(run[1..2], leak, rates)
+}
 
-  none
+fn two_weeks_rule_out(run: [Period], leak: Finding, rates: Usage) -> Bool {
+  first = weeks.take_at_least_a_week(run) else return false
+  second = weeks.take_at_least_a_week(run[first.size..]) else return false
+  rules_out(first, leak, rates) and rules_out(second, leak, rates)
 }
 
 // Whether less can have gone missing in these periods than the leak would have taken.
@@ -210,21 +210,6 @@ fn is_misread(first: Period, second: Period, rates: Usage) -> Bool {
   (some(a), some(b)) = (judge(first, rates), judge(second, rates)) else return false
   both = joined(first, second) else return false
   a.kind != b.kind and is_ordinary(both, rates)
-}
-
-// A period that's set aside would blur a measured one, so this keeps the two kinds apart.
-fn joined_if_alike(first: Period, second: Period) -> Period? {
-  if first.is_measured() == second.is_measured() { joined(first, second) } else { none }
-}
-
-fn last_stretch(history: [Period]) -> Period {
-  var stretch = history[history.size - 1]
-  for earlier in reverse history[..history.size - 1] {
-    if stretch.days() >= stretch_days { break }
-    stretch = joined_if_alike(earlier, stretch) else break
-  }
-
-  stretch
 }
 
 // Returns both as one, or none unless the next carries straight on from this one.

@@ -41,6 +41,11 @@ pub fn joined(first: Period, second: Period) -> Period? {
   }
 }
 
+// A period that's set aside would blur a measured one, so this keeps the two kinds apart.
+pub fn joined_if_alike(first: Period, second: Period) -> Period? {
+  if first.is_measured() == second.is_measured() { joined(first, second) } else { none }
+}
+
 // Why two readings can't show what was drawn between them.
 pub table Reason | words: Str {
   unknown_rain   | "rain.csv doesn't cover it"

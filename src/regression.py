@@ -15,20 +15,20 @@ PARTNERS = 40
 # A rough line is judged by about this many.
 JUDGES = 1000
 
-# It takes this many stretches to tell which are the odd ones, since a misreading spoils two.
-MIN_STRETCHES = 5
+# It takes this many weeks to tell which are the odd ones, since a misreading spoils two.
+MIN_WEEKS = 5
 
 
-def fit(stretches, variation):
-    samples = [part for stretch in stretches for part in stretch.parts]
+def fit(weeks, variation):
+    samples = [part for week in weeks for part in week.parts]
     weights = weigh(samples, variation)
     if weights is None:
         return None
 
-    # Also leave out the parts of an odd stretch, if there's still a line without them.
-    wholes = weigh([stretch.whole for stretch in stretches], variation)
-    if wholes and len(wholes) >= MIN_STRETCHES:
-        is_ordinary = [weight > 0 for s, weight in zip(stretches, wholes) for _ in s.parts]
+    # Also leave out the parts of an odd week, if there's still a line without them.
+    wholes = weigh([week.whole for week in weeks], variation)
+    if wholes and len(wholes) >= MIN_WEEKS:
+        is_ordinary = [weight > 0 for week, weight in zip(weeks, wholes) for _ in week.parts]
         if line := least_squares(compress(zip(samples, weights), is_ordinary)):
             return line
     return least_squares(zip(samples, weights))

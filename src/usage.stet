@@ -1,8 +1,9 @@
 // Estimates the use per guest and the steady loss, and checks what Python says before it's used.
 import ./periods { Period }
 import ./problem { Problem }
-import ./regression { Regression, Sample, Stretch }
+import ./regression { Regression, Sample, SampledWeek }
 import ./water { Liters }
+import ./weeks { Week }
 
 // Liters for each guest each night, and liters a day. It rests on `periods_kept` periods.
 pub data Usage { per_guest: Liters, loss: Liters, periods_kept: Size }
@@ -13,10 +14,6 @@ const min_periods = 3
 // How far guests' use, and the roof's yield, may ordinarily be from their averages.
 pub const variation_percent = 15
 
-// A slow leak can hide in the dipstick's error from one day to the next, so periods that look
-// ordinary are also judged together, this many days at a time.
-pub const stretch_days = 7
-
 pub fn estimate(measured: [Period]) -> Usage {
   if measured.size < min_periods {
     fail cant_estimate(
@@ -25,7 +22,8 @@ pub fn estimate(measured: [Period]) -> Usage {
     )
   }
 
-  :ok(answer) = Regression.fit(stretches(measured), F64(variation_percent) / 100.0)
+  samples = weeks.split_at_most_a_week(measured).map(sampled)
+  :ok(answer) = Regression.fit(samples, F64(variation_percent) / 100.0)
     else fail cant_estimate("Python gave no answer")
   line = answer else fail cant_estimate("it takes readings from both busier and quieter times")
   (some(per_guest), some(loss)) = (whole_liters(line.per_guest), whole_liters(line.loss))
@@ -59,7 +57,7 @@ const spell_weeks = 4
 
 // Whether leaving out one spell leaves half or less of the weeks' range of guests a night.
 fn rests_on_one_spell(measured: [Period]) -> Bool {
-  guests = stretches(measured).map(week => week.whole.guests)
+  guests = weeks.split_at_most_a_week(measured).map(week => week.whole.guests_per_night())
   if guests.size <= spell_weeks { return true }
 
   quietest_first = List.filled_by(guests.size, week => week).sorted_by(week => guests[week])
@@ -88,21 +86,8 @@ pub fn doubt(period: Period) -> Int {
   period.from.doubt + period.to.doubt + period.rain * variation_percent / 100
 }
 
-// Groups the periods, with as many in a row as fit in `stretch_days`.
-fn stretches(measured: [Period]) -> List<Stretch> {
-  var made = List<Stretch>(), start = 0
-  while start < measured.size {
-    var whole = measured[start], end = start + 1
-    while measured.get(end) is some(next) and whole.days() + next.days() <= stretch_days {
-      whole = periods.joined(whole, next) else break
-      end += 1
-    }
-
-    made.push(Stretch { whole: sample(whole), parts: measured[start..end].map(sample) })
-    start = end
-  }
-
-  made
+fn sampled(week: Week) -> SampledWeek {
+  SampledWeek { whole: sample(week.whole), parts: week.parts.map(sample) }
 }
 
 fn sample(period: Period) -> Sample {

@@ -39,12 +39,12 @@ test "however guests' use ordinarily varies, the loss agrees with the empty week
   expect 7 * (estimate(periods_of(7, draws)).loss - 40).abs() <= 200
 }
 
-type Week = Int where 0 <= it < 9
+type FaultyWeek = Int where 0 <= it < 9
 
 test "one leak or one misread dipstick isn't blamed on the guests" (
   per_guest: u8,
   loss: u8,
-  week: Week,
+  week: FaultyWeek,
   excess: u16,
   is_misread: Bool,
 ) {

@@ -1,6 +1,7 @@
-// Points out the periods whose readings the estimated use doesn't explain.
+// Points out the periods whose readings the estimated use doesn't explain, and then judges whether
+// the latest leak is still running.
 import time { Date }
-import ./periods { Period, joined, joined_if_alike }
+import ./periods { Period }
 import ./usage { Usage }
 import ./weeks
 
@@ -16,13 +17,18 @@ pub fn Finding.per_day(self) -> Int {
   @missing.mul_div(1, @period.days(), :half_up) else panic("a period lasts at least a day")
 }
 
-// The findings are in order. Leaks in a row are joined into one, and so are gains.
-pub fn find(history: [Period], rates: Usage) -> List<Finding> {
-  claim last_seen(result) == last_seen(separate_findings(history, rates))
+// Both lists are in order. The owner is shown `joined`, in which leaks in a row are one, and so are
+// gains. It takes `separate` to see how a leak's rate changed.
+pub type Findings { separate: List<Finding>, pub readonly joined: List<Finding> }
+  claim last_seen(@joined) == last_seen(@separate)
 
-  var found = List<Finding>()
-  for finding in separate_findings(history, rates) { add(edit found, finding) }
-  found
+pub fn find(history: [Period], rates: Usage) -> Findings {
+  claim last_seen(result.joined) == last_seen(separate_findings(history, rates))
+
+  separate = separate_findings(history, rates)
+  var joined = List<Finding>()
+  for finding in separate { add(edit joined, finding) }
+  Findings { separate, joined }
 }
 
 fn separate_findings(history: [Period], rates: Usage) -> List<Finding> {
@@ -65,33 +71,69 @@ fn lull(before: Finding, ordinary: [Period], after: Finding, rates: Usage) -> Fi
   if is_lull { Finding { kind: :leak, period, missing: liters } } else { none }
 }
 
-pub type Status = running(Finding) | stopped(last_seen: Date)
-
-// What became of the latest leak, or none if there wasn't one.
-pub fn status(history: [Period], rates: Usage) -> Status? {
-  // A leak that's pointed out is never dropped without a word.
-  claim (result is not none) == find(history, rates).any(finding => finding.kind == :leak)
-
-  // One period alone never ends a leak.
-  claim if result is some(:stopped(date)) { measured_since(history, date) >= 2 }
-
-  latest = try find(history, rates).filter(finding => finding.kind == :leak).last()
-  leak = ongoing(history, rates) else return :stopped(latest.period.to.date)
-  :running(leak)
+fn missing(period: Period, rates: Usage) -> Int {
+  period.drawn() - rates.per_guest * period.guest_nights - rates.loss * period.days()
 }
 
-// The latest leak as it was last seen, unless the readings since then show that it has stopped.
-fn ongoing(history: [Period], rates: Usage) -> Finding? {
-  claim if result is none and last_seen(separate_findings(history, rates)) is some(date) {
-    measured_since(history, date) >= 2
+// How much may go missing, or turn up, with nothing wrong.
+fn allowance(period: Period, rates: Usage) -> Int {
+  by_guests = rates.per_guest * period.guest_nights * usage.variation_percent / 100
+  by_rounding = (period.days() + period.guest_nights).ceil_div(2)  // The rates are whole liters.
+  usage.doubt(period) + by_guests + by_rounding
+}
+
+fn is_ordinary(period: Period, rates: Usage) -> Bool {
+  missing(period, rates).abs() <= allowance(period, rates)
+}
+
+fn judge(period: Period, rates: Usage) -> Finding? {
+  liters = missing(period, rates)
+  if is_ordinary(period, rates) or (liters < 0 and not period.is_measured()) { return none }
+  Finding { kind: if liters > 0 { :leak } else { :gain }, period, missing: liters }
+}
+
+fn is_misread(first: Period, second: Period, rates: Usage) -> Bool {
+  (some(a), some(b)) = (judge(first, rates), judge(second, rates)) else return false
+  both = periods.joined(first, second) else return false
+  a.kind != b.kind and is_ordinary(both, rates)
+}
+
+// Returns both as one, or none unless the next carries straight on from this one.
+fn Finding.followed_by(self, next: Finding) -> Finding? {
+  if next.kind != @kind { return none }
+  period = try periods.joined_if_alike(@period, next.period)
+  Finding { kind: @kind, period, missing: @missing + next.missing }
+}
+
+fn add(edit found: List<Finding>, finding: Finding) {
+  claim last_seen(found) == last_seen(old found + [finding])
+
+  if edit found.last() is some(last) and last.followed_by(finding) is some(both) {
+    last = both
+  } else {
+    found.push(finding)
+  }
+}
+
+pub type Status = running(Finding) | stopped(last_seen: Date)
+
+// What became of the latest leak that was found in this history, or none if there wasn't one.
+pub fn status(found: Findings, history: [Period], rates: Usage) -> Status? {
+  // A leak that's pointed out is never dropped without a word.
+  claim (result is not none) == found.joined.any(finding => finding.kind == :leak)
+
+  // One period alone never ends a leak.
+  claim if result is some(:stopped(date)) {
+    date == last_seen(found.joined) and measured_since(history, date) >= 2
   }
 
-  found = separate_findings(history, rates)
-  leaks = found.filter(finding => finding.kind == :leak)
-  evidence = history.filter(period => is_evidence(period, found))
+  leaks = found.separate.filter(finding => finding.kind == :leak)
+  latest = try leaks.last()
+  evidence = history.filter(period => is_evidence(period, found.separate))
 
-  // A period that's set aside only shows the least that leaked. So it can raise the rate that was
-  // last measured, but not lower it.
+  // A period that's set aside only shows the least that leaked, so it can raise the rate that was
+  // last measured, but not lower it. Of that rate and the later ones, the plan takes the fastest
+  // that hasn't been ruled out.
   last_measured = leaks.find_last_where(leak => leak.period.is_measured()) else 0
   var going_on = List<Finding>()
   for i in last_measured..leaks.size {
@@ -103,7 +145,8 @@ fn ongoing(history: [Period], rates: Usage) -> Finding? {
     if not has_stopped(leak, evidence, rates) { going_on.push(leak) }
   }
 
-  going_on.max_by(leak => leak.per_day())
+  fastest = going_on.max_by(leak => leak.per_day()) else return :stopped(latest.period.to.date)
+  :running(fastest)
 }
 
 spec fn last_seen(found: [Finding]) -> Date? {
@@ -164,7 +207,7 @@ fn rules_out(run: [Period], leak: Finding, rates: Usage) -> Bool {
   // The dipstick's errors cancel out where two periods meet, but not across one that's passed over.
   var unbroken = List<Period>()
   for period in run {
-    if edit unbroken.last() is some(last) and joined(last, period) is some(both) {
+    if edit unbroken.last() is some(last) and periods.joined(last, period) is some(both) {
       last = both
     } else {
       unbroken.push(period)
@@ -183,48 +226,4 @@ fn is_evidence(period: Period, found: [Finding]) -> Bool {
     :gain => it.period.from.date <= period.from.date < it.period.to.date
     :misread => it.period.to.date == period.from.date or it.period.to.date == period.to.date
   })
-}
-
-fn missing(period: Period, rates: Usage) -> Int {
-  period.drawn() - rates.per_guest * period.guest_nights - rates.loss * period.days()
-}
-
-// How much may go missing, or turn up, with nothing wrong.
-fn allowance(period: Period, rates: Usage) -> Int {
-  by_guests = rates.per_guest * period.guest_nights * usage.variation_percent / 100
-  by_rounding = (period.days() + period.guest_nights).ceil_div(2)  // The rates are whole liters.
-  usage.doubt(period) + by_guests + by_rounding
-}
-
-fn is_ordinary(period: Period, rates: Usage) -> Bool {
-  missing(period, rates).abs() <= allowance(period, rates)
-}
-
-fn judge(period: Period, rates: Usage) -> Finding? {
-  liters = missing(period, rates)
-  if is_ordinary(period, rates) or (liters < 0 and not period.is_measured()) { return none }
-  Finding { kind: if liters > 0 { :leak } else { :gain }, period, missing: liters }
-}
-
-fn is_misread(first: Period, second: Period, rates: Usage) -> Bool {
-  (some(a), some(b)) = (judge(first, rates), judge(second, rates)) else return false
-  both = joined(first, second) else return false
-  a.kind != b.kind and is_ordinary(both, rates)
-}
-
-// Returns both as one, or none unless the next carries straight on from this one.
-fn Finding.followed_by(self, next: Finding) -> Finding? {
-  if next.kind != @kind { return none }
-  period = try joined_if_alike(@period, next.period)
-  Finding { kind: @kind, period, missing: @missing + next.missing }
-}
-
-fn add(edit found: List<Finding>, finding: Finding) {
-  claim last_seen(found) == last_seen(old found + [finding])
-
-  if edit found.last() is some(last) and last.followed_by(finding) is some(both) {
-    last = both
-  } else {
-    found.push(finding)
-  }
 }

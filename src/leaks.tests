@@ -8,7 +8,7 @@ fn with_excess(days: Int, excess: [Int]) -> List<Period> {
 }
 
 fn described(measured: [Period]) -> List<Text> {
-  find(measured, rates)
+  find(measured, rates).joined
     .map(it => "{it.kind.name} {it.period.from.date.day}-{it.period.to.date.day} {it.missing}")
 }
 
@@ -80,7 +80,7 @@ test "whatever the weather and however low the tank, a plain leak is found and n
 ) {
   leak = each(0, 500, 5000, 30_000)
   log = lived(start, rates.loss + leak, days)
-  found = find(periods.history(log, house()).periods, rates).filter(it => it.kind == :leak)
+  found = find(periods.history(log, house()).periods, rates).joined.filter(it => it.kind == :leak)
   expect found.sum(it => it.missing) <= 7 * leak
 
   // Rain can only add to what's gone. The dipstick, the guests and the roof may each be off.
@@ -90,48 +90,52 @@ test "whatever the weather and however low the tank, a plain leak is found and n
   if gone > 600 + days.sum(day => 115 * day.guests) { expect found.size == 1 }
 }
 
-fn ongoing_rate(days: Int, excess: [Int]) -> Int? {
-  ongoing(with_excess(days, excess), rates)?.per_day()
+// The liters a day of the leak that's planned for.
+fn running_rate(history: [Period]) -> Int? {
+  some(:running(leak)) = status(find(history, rates), history, rates) else return none
+  leak.per_day()
 }
 
+fn rate_after(days: Int, excess: [Int]) -> Int? { running_rate(with_excess(days, excess)) }
+
 test "a leak goes on until the readings show that it has stopped" {
-  expect ongoing_rate(7, [0, 0]) is none
-  expect ongoing_rate(7, [0, 700]) == 100
-  expect ongoing_rate(7, [700, 400]) == 100
-  expect ongoing_rate(7, [700, 0]) == 100
-  expect ongoing_rate(7, [700, 0, 0]) is none
-  expect ongoing_rate(1, [100, 100, 100, 0]) == 100
-  expect ongoing_rate(1, [2000, 0]) == 2000
-  expect ongoing_rate(1, [2000, 0, 0]) is none
+  expect rate_after(7, [0, 0]) is none
+  expect rate_after(7, [0, 700]) == 100
+  expect rate_after(7, [700, 400]) == 100
+  expect rate_after(7, [700, 0]) == 100
+  expect rate_after(7, [700, 0, 0]) is none
+  expect rate_after(1, [100, 100, 100, 0]) == 100
+  expect rate_after(1, [2000, 0]) == 2000
+  expect rate_after(1, [2000, 0, 0]) is none
 }
 
 test "a week rules a leak out if what's missing, plus 421 L, is less than it would have taken" {
-  expect ongoing_rate(7, [700, 278, 278]) is none
-  expect ongoing_rate(7, [700, 278, 279]) == 100 and ongoing_rate(7, [700, 279, 278]) == 100
+  expect rate_after(7, [700, 278, 278]) is none
+  expect rate_after(7, [700, 278, 279]) == 100 and rate_after(7, [700, 279, 278]) == 100
 }
 
 test "the two periods have to be in a row, and an unclear one doesn't bring the leak back" {
-  expect ongoing_rate(7, [700, 0, 400, 0, 400, 0]) == 100
-  expect ongoing_rate(7, [700, 400, 0, 0, 400]) is none
+  expect rate_after(7, [700, 0, 400, 0, 400, 0]) == 100
+  expect rate_after(7, [700, 400, 0, 0, 400]) is none
 }
 
 test "one period doesn't end a leak, however long it is" {
-  expect ongoing_rate(70, [70_000, 0]) == 1000
+  expect rate_after(70, [70_000, 0]) == 1000
 }
 
 test "where no day can rule a leak out, it takes two whole weeks, from any day" {
   leak = List.filled(each(3, 4), 100)  // It's seen on the third day.
-  expect ongoing_rate(1, leak + List.filled(16 - leak.size, 0)) == 100
-  expect ongoing_rate(1, leak + List.filled(13, 39)) == 100
-  expect ongoing_rate(1, leak + List.filled(14, 39)) is none
-  expect ongoing_rate(1, leak + List.filled(14, 40)) == 100
+  expect rate_after(1, leak + List.filled(16 - leak.size, 0)) == 100
+  expect rate_after(1, leak + List.filled(13, 39)) == 100
+  expect rate_after(1, leak + List.filled(14, 39)) is none
+  expect rate_after(1, leak + List.filled(14, 40)) == 100
 }
 
 test "a period that's set aside is passed over" {
   (excess, rate): (List<Int>, Int?) = each(([700, 0, 0], 100), ([700, 0, 400, 0], none))
   var weeks = with_excess(7, excess)
   weeks[2].set_aside = :overflow
-  expect ongoing(weeks, rates)?.per_day() == rate
+  expect running_rate(weeks) == rate
 }
 
 test "a week that passes over a day may be off by the readings on both sides of that day too" {
@@ -139,30 +143,30 @@ test "a week that passes over a day may be off by the readings on both sides of 
   (last, rate): (Int, Int?) = each((78, none), (79, 100))
   var days = with_excess(1, List.filled(3, 100) + List.filled(14, 0) + [last])
   days[13].set_aside = :unknown_rain
-  expect ongoing(days, rates)?.per_day() == rate
+  expect running_rate(days) == rate
 }
 
 test "the periods on both sides of a doubtful reading are passed over" {
   error = each(2000, -2000)
-  expect ongoing_rate(7, [700, 0, error, -error]) == 100
-  expect ongoing_rate(7, [700, 400, error, -error, 0]) == 100
-  expect ongoing_rate(7, [700, 0, error, -error, 0]) is none
+  expect rate_after(7, [700, 0, error, -error]) == 100
+  expect rate_after(7, [700, 400, error, -error, 0]) == 100
+  expect rate_after(7, [700, 0, error, -error, 0]) is none
 }
 
 test "a new leak is planned for, though an earlier one has stopped" {
-  expect ongoing_rate(7, [7000, 0, 0, 1400]) == 200
+  expect rate_after(7, [7000, 0, 0, 1400]) == 200
 }
 
 test "daily readings give a leak's rate over a week, unless it has plainly changed since" {
-  expect ongoing_rate(1, [900, 500, 300, 500, 300, 500, 300, 400]) == 400
-  expect ongoing_rate(1, [500, 300, 500, 300]) == 400
-  expect ongoing_rate(1, [400, 400, 400, 400, 400, 2000, 2000]) == 2000
+  expect rate_after(1, [900, 500, 300, 500, 300, 500, 300, 400]) == 400
+  expect rate_after(1, [500, 300, 500, 300]) == 400
+  expect rate_after(1, [400, 400, 400, 400, 400, 2000, 2000]) == 2000
 }
 
 test "a steady leak is one leak, though rough daily readings only show it on some days" {
   excess = [400, 0, 400, 0, 400, 0, 400]
   expect described(with_excess(1, excess)) == ["leak 1-8 1600"]
-  expect ongoing_rate(1, excess) == 229
+  expect rate_after(1, excess) == 229
 }
 
 test "two leaks stay apart if a week comes between them, or water that cancels the second" {
@@ -173,7 +177,7 @@ test "two leaks stay apart if a week comes between them, or water that cancels t
 }
 
 test "whatever the readings, a leak that's planned for takes water away" (excess: List<i16>) {
-  expect (ongoing_rate(each(1, 3), excess.map(liters => Int(liters))) else 1) > 0
+  expect (rate_after(each(1, 3), excess.map(liters => Int(liters))) else 1) > 0
 }
 
 type LeakRate = Int where 100 <= it <= 10_000
@@ -184,11 +188,11 @@ test "however a leak has gone before, it's planned for at its last week's rate" 
   latest: LeakRate,
 ) {
   weeks = earlier + [latest]
-  expect ongoing_rate(7, weeks.map(rate => 7 * rate)) == latest
+  expect rate_after(7, weeks.map(rate => 7 * rate)) == latest
 
   // No one day shows a leak of 232 L or less, so daily readings blur where its week begins. Six
   // days' readings may be off by 65 L a day.
-  daily = ongoing_rate(1, weeks.flat_map(rate => List.filled(7, Int(rate))))
+  daily = rate_after(1, weeks.flat_map(rate => List.filled(7, Int(rate))))
   expect daily is some(rate) and (rate - latest).abs() <= if latest > 232 { 0 } else { 65 }
 }
 
@@ -199,36 +203,36 @@ test "the dipstick's errors don't split a steady leak, and count only once in a 
   errors: [Error; 22],
 ) {
   excess = List.filled_by(21, i => leak + errors[i] - errors[i + 1])
-  expect find(with_excess(1, excess), rates).map(it => it.kind) == [:leak]
-  expect ongoing_rate(1, excess) is some(rate) and (rate - leak).abs() <= 29
+  expect find(with_excess(1, excess), rates).joined.map(it => it.kind) == [:leak]
+  expect rate_after(1, excess) is some(rate) and (rate - leak).abs() <= 29
 }
 
 test "a delivery that wasn't logged doesn't show that a leak has stopped" {
-  expect ongoing_rate(7, [700, 700 - 10_000]) == 100
-  expect ongoing_rate(7, [700, 700 - 10_000, 400]) == 100
-  expect ongoing_rate(7, [700, -10_000, 0]) == 100
-  expect ongoing_rate(7, [700, 0, -10_000]) == 100
-  expect ongoing_rate(7, [700, 0, -10_000, 0]) is none
+  expect rate_after(7, [700, 700 - 10_000]) == 100
+  expect rate_after(7, [700, 700 - 10_000, 400]) == 100
+  expect rate_after(7, [700, -10_000, 0]) == 100
+  expect rate_after(7, [700, 0, -10_000]) == 100
+  expect rate_after(7, [700, 0, -10_000, 0]) is none
 }
 
 test "a period that's set aside can show that a leak is worse, but not that it's better" {
   (excess, per_day) = each((0, 200), (700, 200), (2100, 300))
   var weeks = with_excess(7, [1400, excess])
   weeks[1].set_aside = :overflow
-  expect ongoing(weeks, rates)?.per_day() == per_day
+  expect running_rate(weeks) == per_day
 }
 
 test "a leak can be last seen in a period that's set aside" {
   var weeks = with_excess(7, [1400, 700, 0, 0])
   weeks[1].set_aside = :overflow
-  expect status(weeks, rates) == Status.stopped(weeks[1].to.date)
+  expect status(find(weeks, rates), weeks, rates) == Status.stopped(weeks[1].to.date)
 }
 
 test "a leak hasn't stopped just because the tank had nothing left to lose" {
   var days = List.filled(14, TrueDay { guests: 6 })
   days[13].load = 10_000
   history = periods.history(lived(20_000, rates.loss + 2000, days), house()).periods
-  expect ongoing(history, rates)?.per_day() == 2000
+  expect running_rate(history) == 2000
 }
 
 type Days = Int where 1 <= it <= 14
@@ -262,7 +266,9 @@ test "no ordinary thrift or rain hides a running leak from the plan, even with o
     period.to.liters += fallen
   }
 
-  if find(history, rates).any(it => it.kind == :leak) { expect ongoing(history, rates) is not none }
+  if find(history, rates).joined.any(it => it.kind == :leak) {
+    expect running_rate(history) is not none
+  }
 }
 
 test "however often the tank is read, two sound weeks end a plain leak" (
@@ -270,8 +276,8 @@ test "however often the tank is read, two sound weeks end a plain leak" (
   days: Days,
 ) {
   week = 7.ceil_div(days)
-  expect ongoing_rate(days, List.filled(week, days * leak)) == leak
-  expect ongoing_rate(days, List.filled(week, days * leak) + List.filled(2 * week, 0)) is none
+  expect rate_after(days, List.filled(week, days * leak)) == leak
+  expect rate_after(days, List.filled(week, days * leak) + List.filled(2 * week, 0)) is none
 }
 
 type Week = Int where 0 <= it < 12
@@ -295,7 +301,8 @@ test "with rates estimated from the same rough log, just the faulty week is poin
 
   // Until there's another reading, a last one that's too low looks just like a leak.
   expected: Kind = if kind == :misread and week == 11 { :leak } else { kind }
-  expect find(measured, estimated).map(it => (it.kind, it.period)) == [(expected, measured[week])]
+  expect find(measured, estimated).joined.map(it => (it.kind, it.period))
+    == [(expected, measured[week])]
 }
 
 // A generated case found this.
@@ -306,5 +313,5 @@ test "a misreading in the quiet weeks isn't taken for a leak, though the busy we
   draws[8].1 += 4000
   draws[9].1 -= 4000
   measured = periods_of(7, draws)
-  expect find(measured, usage.estimate(measured)).map(it => it.kind) == [:misread]
+  expect find(measured, usage.estimate(measured)).joined.map(it => it.kind) == [:misread]
 }

@@ -51,7 +51,7 @@ fn run(options: Options) -> u8 {
   rates = usage.estimate(history.measured())
   findings = leaks.find(history.periods, rates)
 
-  leak = if options.leak_mended { none } else { leaks.status(history.periods, rates) }
+  leak = if options.leak_mended { none } else { leaks.status(findings, history.periods, rates) }
   loss = rates.loss + if leak is some(:running(found)) { found.per_day() } else { 0 }
   request = Request { today, until: options.until, per_guest: rates.per_guest, loss }
   coming = forecast.forecast(log, house, request)
@@ -59,7 +59,7 @@ fn run(options: Options) -> u8 {
 
   sections = [
     report.estimate(rates, history),
-    report.findings(findings, history),
+    report.findings(findings.joined, history),
     report.assumptions(coming, leak),
     report.booked(coming, plan),
     report.proposed(coming, plan, house.tanker.price),

@@ -49,28 +49,3 @@ pub fn periods_of(days: Int, draws: [(Int, Int)]) -> List<Period> {
 
   made
 }
-
-pub type Level = Int where 0 <= it <= 30_000
-pub type Guests = Int where 0 <= it <= 12
-pub data TrueDay { guests: Guests, rain_mm: u8 = 0, is_rain_blank: Bool = false, load: u16 = 0 }
-
-// Lives through these days in that house, from 2026-01-01, and returns what its owner would log.
-// Each guest uses 100 liters, and the tank is read every seventh morning.
-pub fn lived(start: Level, loss: Int, days: [TrueDay]) -> Logbook {
-  var level: Int = start, today = date("2026-01-01")
-  var readings = "{today},{F64(level) / 100.0}", bookings = "", deliveries = "", rain = ""
-  for i, day in days {
-    tomorrow = Date.from_day_number(today.day_number() + 1)
-    level = min(level + 100 * Int(day.rain_mm), 30_000)
-    delivered = min(Int(day.load), 30_000 - level)
-    level = max(level + delivered - loss - 100 * day.guests, 0)
-
-    rain += if day.is_rain_blank { "{today}, " } else { "{today},{day.rain_mm} " }
-    deliveries += "{today},{delivered} "
-    bookings += "{today},{tomorrow},{day.guests} "
-    if i % 7 == 6 { readings += " {tomorrow},{F64(level) / 100.0}" }
-    today = tomorrow
-  }
-
-  log_of(readings, bookings, deliveries, rain)
-}

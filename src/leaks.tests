@@ -1,4 +1,5 @@
-import ./fixtures { Guests, Level, TrueDay, house, lived, periods_of }
+import ./fixtures { house, periods_of }
+import ./simulator { Guests, Level, TrueDay, simulated_log }
 
 const rates = Usage { per_guest: 100, loss: 40, periods_kept: 9 }
 
@@ -79,7 +80,7 @@ test "whatever the weather and however low the tank, a plain leak is found and n
   days: [TrueDay; 7],
 ) {
   leak = each(0, 500, 5000, 30_000)
-  log = lived(start, rates.loss + leak, days)
+  log = simulated_log(start, rates.loss + leak, days)
   found = find(periods.history(log, house()).periods, rates).joined.filter(it => it.kind == :leak)
   expect found.sum(it => it.missing) <= 7 * leak
 
@@ -231,7 +232,7 @@ test "a leak can be last seen in a period that's set aside" {
 test "a leak hasn't stopped just because the tank had nothing left to lose" {
   var days = List.filled(14, TrueDay { guests: 6 })
   days[13].load = 10_000
-  history = periods.history(lived(20_000, rates.loss + 2000, days), house()).periods
+  history = periods.history(simulated_log(20_000, rates.loss + 2000, days), house()).periods
   expect running_rate(history) == 2000
 }
 

@@ -1,6 +1,7 @@
 // These tests run the real main, and the real Python, on a simulated machine.
 import server/scenarios { CommandResult, run_command, write_file }
 import ./fixtures { date, house_json }
+import ./simulator { Simulator, TrueDay }
 
 // Five weeks with 0, 2, 4, 3 and 6 guests, at 100 liters each and a loss of 40 a day. Another 2,100
 // liters leak out in the fourth.
@@ -27,19 +28,24 @@ const rain = "date,mm\n2024-01-01,0\n2024-12-31,0\n2025-06-03,50\n2026-06-01,0\n
 const command = "house --today 2026-06-01"
 const mended_command = "{command} --leak-mended"
 
-fn with_house(scene: fn()) {
+// Runs the scene on a machine that has these files in the folder "house".
+fn with_folder(setup: Str, logged: Files, scene: fn()) {
   scenarios.run(
     main,
     autostart: false,
     files: [
-      ("house/cistern.json", house_json),
-      ("house/readings.csv", readings),
-      ("house/bookings.csv", bookings),
-      ("house/deliveries.csv", "date,liters\n"),
-      ("house/rain.csv", rain),
+      ("house/cistern.json", setup),
+      ("house/readings.csv", logged.readings),
+      ("house/bookings.csv", logged.bookings),
+      ("house/deliveries.csv", logged.deliveries),
+      ("house/rain.csv", logged.rain),
     ],
     scene,
   )
+}
+
+fn with_house(scene: fn()) {
+  with_folder(house_json, Files { readings, bookings, deliveries: "date,liters\n", rain }, scene)
 }
 
 test "the whole report" with scenarios {
@@ -717,11 +723,11 @@ test "--m3 goes with the other options" with scenarios {
 
 // A tank of 40,000 L, with 100 L a centimeter, that's logged from 2025-09-01, which is day 0. Its
 // guests truly use 100 L a night, and its steady loss is 50 L a day.
-data Lived {
+data LongLog {
   guests: List<Int>,              // in each logged week
   leaks: List<Int> = [],          // the liters a day that also go in each of the last weeks
   visitors: Int = 0,              // more guests, on each week's first night
-  storm: (Int, Int) = (0, 0),     // a day and its millimeters, which should yield 170 L each
+  storm: (Int, u8) = (0, 0),      // a day and its millimeters, which should yield 170 L each
   unlogged: (Int, Int) = (0, 0),  // a day, and the liters that went in without a record
   read_every: Int = 7,
   coming: Int,  // guests a night after the last reading
@@ -736,33 +742,29 @@ fn repeated(pattern: [Int], count: Int) -> List<Int> {
   List.filled_by(count * pattern.size, i => pattern[i % pattern.size])
 }
 
-fn write_log(house: Lived) {
-  end = 7 * house.guests.size
-  leaked = repeated([0], house.guests.size - house.leaks.size) + house.leaks
-  var level = 30_000, depths = "{day(0)},300\n", loads = ""
-  var stays = "{day(end)},{day(end + house.coming_days)},{house.coming}\n"
+fn LongLog.files(self) -> Files {
+  end = 7 * @guests.size
+  leaked = repeated([0], @guests.size - @leaks.size) + @leaks
+  var tank = Simulator { capacity: 40_000, liters_per_mm: 170, today: day(0), level: 30_000 }
+  tank.dip()
   for i in 0..end {
-    if i == house.storm.0 { level += 170 * house.storm.1 }
-    if i == house.unlogged.0 { level += house.unlogged.1 }
-    if level < 8000 {
-      loads += "{day(i)},10000\n"
-      level += 10_000
+    if i == @unlogged.0 { tank.level += @unlogged.1 }
+    today = TrueDay {
+      guests: @guests[i / 7] + if i % 7 == 0 { @visitors } else { 0 },
+      rain_mm: if i == @storm.0 { @storm.1 } else { 0 },
+      load: if tank.level < 8000 { 10_000 } else { 0 },
     }
 
-    guests = house.guests[i / 7] + if i % 7 == 0 { house.visitors } else { 0 }
-    stays += "{day(i)},{day(i + 1)},{guests}\n"
-    level -= 100 * guests + 50 + leaked[i / 7]
-    if (i + 1) % house.read_every == 0 { depths += "{day(i + 1)},{F64(level) / 100.0}\n" }
+    tank.live(today, 50 + leaked[i / 7])
+    if (i + 1) % @read_every == 0 { tank.dip() }
   }
 
-  storms = "{day(-365)},0\n{day(-1)},0\n{day(house.storm.0)},{house.storm.1}\n{day(end - 1)},0\n"
-  write_file("house/readings.csv", "date,depth_cm\n{depths}")
-  write_file("house/bookings.csv", "arrive,depart,guests\n{stays}")
-  write_file("house/deliveries.csv", "date,liters\n{loads}")
-  write_file("house/rain.csv", "date,mm\n{storms}")
+  tank.files.bookings += "{day(end)},{day(end + @coming_days)},{@coming}\n"
+  tank.files.rain += "{day(-365)},0\n{day(-1)},0\n"  // The year before was dry.
+  tank.files
 }
 
-const lived_json = `
+const long_log_json = `
   {
     "shape": {"box": {"length_cm": 400, "width_cm": 250, "depth_cm": 400}},
     "roof_m2": 200, "reserve_liters": 4000,
@@ -771,10 +773,8 @@ const lived_json = `
   `
 
 // Plans on the day of the last reading, and expects no low day and each of these in the report.
-fn expect_report(house: Lived, passages: [Text], options: Str = "") {
-  with_house(() => {
-    write_file("house/cistern.json", lived_json)
-    write_log(house)
+fn expect_report(house: LongLog, passages: [Text], options: Str = "") {
+  with_folder(long_log_json, house.files(), () => {
     ended = run_command("house --today {day(7 * house.guests.size)}{options}")
     expect ended.stderr == "" and ended.exit_code == 0
     for passage in passages { expect ended.stdout.contains(passage) }
@@ -787,7 +787,7 @@ fn goes_on(per_day: Int) -> Text {
 }
 
 test "one thirsty week doesn't drop a running leak from the plan" with scenarios {
-  house = Lived {
+  house = LongLog {
     guests: repeated([0, 2, 4, 6, 8], 6) + repeated([2], 4) + repeated([12], 6),
     leaks: repeated([200], 5) + [360] + repeated([200], 4),
     coming: 12,
@@ -802,7 +802,7 @@ test "one thirsty week doesn't drop a running leak from the plan" with scenarios
 }
 
 test "one storm doesn't drop a running leak from the plan" with scenarios {
-  house = Lived {
+  house = LongLog {
     guests: repeated([0, 2, 4, 6, 8], 4) + repeated([2], 6),
     leaks: repeated([400], 6),
     storm: (177, 80),
@@ -818,7 +818,7 @@ test "one storm doesn't drop a running leak from the plan" with scenarios {
 }
 
 test "water that wasn't logged doesn't drop a running leak from the plan" with scenarios {
-  house = Lived {
+  house = LongLog {
     guests: repeated([0, 2, 4, 6, 8], 4) + repeated([8], 4),
     leaks: repeated([400], 4),
     unlogged: (161, 6000),
@@ -834,7 +834,7 @@ test "water that wasn't logged doesn't drop a running leak from the plan" with s
 }
 
 test "one sound week doesn't end a leak" with scenarios {
-  house = Lived {
+  house = LongLog {
     guests: repeated([0, 2, 4, 6, 8], 4),
     leaks: [700, 700, 0],
     coming: 8,
@@ -855,7 +855,7 @@ fn has_stopped(last_seen: Str) -> Text {
 test "two sound weeks end a leak, and the report says so unless it's mended" with scenarios {
   (options, lines): (Str, Text) =
     each(("", has_stopped("2026-01-05")), (" --leak-mended", "  The reserve is 4,000 L.\n"))
-  house = Lived {
+  house = LongLog {
     guests: repeated([0, 2, 4, 6, 8], 4),
     leaks: [700, 700, 0, 0],
     coming: 8,
@@ -875,7 +875,7 @@ test "of two leaks, the plan speaks of the latest" with scenarios {
     ([700, 0, 0, 500, 0, 0], has_stopped("2026-01-05") + "  2024 isn't"),
     ([700, 0, 0, 500, 0], goes_on(500)),
   )
-  expect_report(Lived { guests: repeated([0, 2, 4, 6, 8], 4), leaks, coming: 2 }, [lines])
+  expect_report(LongLog { guests: repeated([0, 2, 4, 6, 8], 4), leaks, coming: 2 }, [lines])
 }
 
 fn cautioned(per_guest: Int, loss: Int) -> Text {
@@ -884,7 +884,7 @@ fn cautioned(per_guest: Int, loss: Int) -> Text {
 }
 
 test "an estimate has a caution if a leak may have filled the only quiet weeks" with scenarios {
-  house = Lived {
+  house = LongLog {
     guests: [2, 3, 2, 3] + repeated([9, 10, 11, 12], 3),
     leaks: repeated([400], 4) + repeated([0], 12),
     coming: 2,
@@ -899,7 +899,7 @@ test "an estimate has a caution if a leak may have filled the only quiet weeks" 
 }
 
 test "an estimate has a caution if daily readings cover just one busy week" with scenarios {
-  house = Lived {
+  house = LongLog {
     guests: repeated([2], 12) + [10, 2, 2, 2, 2],
     leaks: [800, 0, 0, 0, 0],
     read_every: 1,
@@ -915,7 +915,7 @@ test "an estimate has a caution if daily readings cover just one busy week" with
 }
 
 test "weeks of 9, 16 and 9 guest nights are enough for an estimate" with scenarios {
-  expect_report(Lived { guests: [1, 2, 1], visitors: 2, coming: 2 }, [
+  expect_report(LongLog { guests: [1, 2, 1], visitors: 2, coming: 2 }, [
     "Water use, from 3 of 3 measured periods\n{cautioned(100, 50)}",
     "No measured period suggests a leak.\n\n",
     orders(["Tue 2025-12-16      1  10,000      35,700"]),

@@ -1,5 +1,6 @@
-import ./fixtures { Guests, Level, TrueDay, date, house, lived, log_of }
+import ./fixtures { date, house, log_of }
 import ./shape { Mark }
+import ./simulator { Guests, Level, TrueDay, simulated_log }
 
 test "a period has what happened on its first date, and not on its last" {
   log = log_of(
@@ -74,7 +75,7 @@ test "a measured period's draw is all that the guests and the loss called for" (
   loss = each(0, 40, 500, 2000, 5000)
   var days = guests.map(count => TrueDay { guests: count })
   days[when] = event
-  for period in history(lived(start, loss, days), house()).measured() {
+  for period in history(simulated_log(start, loss, days), house()).measured() {
     expect period.drawn() == days.sum(day => 100 * day.guests + loss)
   }
 }
@@ -83,5 +84,5 @@ test "a tank that gets low before its refill is measured, unless it may have bee
   (start, is_measured) = each((3700, false), (3701, true))
   var days = List.filled(7, TrueDay { guests: 6 })
   days[6].load = 10_000
-  expect history(lived(start, 0, days), house()).periods[0].is_measured() == is_measured
+  expect history(simulated_log(start, 0, days), house()).periods[0].is_measured() == is_measured
 }

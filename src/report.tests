@@ -1,6 +1,7 @@
-import ./fixtures { Guests, date, periods_of, price_of }
+import ./fixtures { date, periods_of, price_of }
 import ./outlook { Outlook }
 import ./schedule
+import ./simulator { Guests }
 import ./usage
 import ./water { Flows, Liters, Tank }
 

@@ -772,18 +772,25 @@ const long_log_json = `
   }
   `
 
-// Plans on the day of the last reading, and expects no low day and each of these in the report.
-fn expect_report(house: LongLog, passages: [Text], options: Str = "") {
+// Plans on the day of the last reading, expects no low day, and passes on the report.
+fn with_long_log(house: LongLog, options: Str = "", check: fn(Str)) {
   with_folder(long_log_json, house.files(), () => {
-    ended = run_command("house --today {day(7 * house.guests.size)}{options}")
+    ended = run_command("house --today {day(7 * house.guests.size)} {options}")
     expect ended.stderr == "" and ended.exit_code == 0
-    for passage in passages { expect ended.stdout.contains(passage) }
+    check(ended.stdout)
   })
 }
 
+// What a long log's plan says after its reserve, apart from naming years that aren't replayed.
+fn leak_lines(printed: Str) -> Text {
+  rest = printed.cut_text("  The reserve is 4,000 L.").1 else panic("there's no reserve")
+  lines = rest.cut_text("\n\n").0.split_text("\n  ").list()
+  lines[1..].filter(line => not line.contains("isn't replayed")).join("\n")
+}
+
 fn goes_on(per_day: Int) -> Text {
-  "  The reserve is 4,000 L.\n  The leak of {per_day} L a day is assumed to go on.\n"
-    + "  Once it's mended, plan again with --leak-mended, or these loads may not fit.\n  2024 isn't"
+  "The leak of {per_day} L a day is assumed to go on.\n"
+    + "Once it's mended, plan again with --leak-mended, or these loads may not fit."
 }
 
 test "one thirsty week doesn't drop a running leak from the plan" with scenarios {
@@ -793,12 +800,16 @@ test "one thirsty week doesn't drop a running leak from the plan" with scenarios
     coming: 12,
   }
 
-  expect_report(house, [
-    "2026-03-30 to 2026-04-27: POSSIBLE LEAK. 5,404 L is missing, or 193 L a day.\n",
-    "2026-05-04 to 2026-05-11: POSSIBLE LEAK. 2,121 L is missing, or 303 L a day.\n\n",
-    goes_on(303),
-    "10,880     0  160,000  123,480  34,300         0     13,100\n",
-  ])
+  with_long_log(house, printed => {
+    expect printed.contains(
+      "2026-03-30 to 2026-04-27: POSSIBLE LEAK. 5,404 L is missing, or 193 L a day.\n"
+    )
+    expect printed.contains(
+      "2026-05-04 to 2026-05-11: POSSIBLE LEAK. 2,121 L is missing, or 303 L a day.\n\n"
+    )
+    expect leak_lines(printed) == goes_on(303)
+    expect printed.contains("10,880     0  160,000  123,480  34,300         0     13,100\n")
+  })
 }
 
 test "one storm doesn't drop a running leak from the plan" with scenarios {
@@ -810,11 +821,13 @@ test "one storm doesn't drop a running leak from the plan" with scenarios {
     coming: 8,
   }
 
-  expect_report(house, [
-    "2026-01-19 to 2026-02-23: POSSIBLE LEAK. 13,685 L is missing, or 391 L a day.\n\n",
-    goes_on(391),
-    "24,900     0  110,000  79,968  43,708         0     11,224\n",
-  ])
+  with_long_log(house, printed => {
+    expect printed.contains(
+      "2026-01-19 to 2026-02-23: POSSIBLE LEAK. 13,685 L is missing, or 391 L a day.\n\n"
+    )
+    expect leak_lines(printed) == goes_on(391)
+    expect printed.contains("24,900     0  110,000  79,968  43,708         0     11,224\n")
+  })
 }
 
 test "water that wasn't logged doesn't drop a running leak from the plan" with scenarios {
@@ -825,12 +838,14 @@ test "water that wasn't logged doesn't drop a running leak from the plan" with s
     coming: 8,
   }
 
-  expect_report(house, [
-    "2026-01-19 to 2026-02-02: POSSIBLE LEAK. 5,600 L is missing, or 400 L a day.\n",
-    "2026-02-09: the reading looks 2,800 L too low.\n\n",
-    goes_on(400),
-    "8,000     0  120,000  78,400  44,100         0      5,500\n",
-  ])
+  with_long_log(house, printed => {
+    expect printed.contains(
+      "2026-01-19 to 2026-02-02: POSSIBLE LEAK. 5,600 L is missing, or 400 L a day.\n"
+    )
+    expect printed.contains("2026-02-09: the reading looks 2,800 L too low.\n\n")
+    expect leak_lines(printed) == goes_on(400)
+    expect printed.contains("8,000     0  120,000  78,400  44,100         0      5,500\n")
+  })
 }
 
 test "one sound week doesn't end a leak" with scenarios {
@@ -841,20 +856,21 @@ test "one sound week doesn't end a leak" with scenarios {
     coming_days: 28,
   }
 
-  expect_report(house, [
-    "2025-12-29 to 2026-01-12: POSSIBLE LEAK. 9,800 L is missing, or 700 L a day.\n\n",
-    goes_on(700),
-    "7,200     0  50,000  22,400  21,000         0     13,800\n",
-  ])
+  with_long_log(house, printed => {
+    expect printed.contains(
+      "2025-12-29 to 2026-01-12: POSSIBLE LEAK. 9,800 L is missing, or 700 L a day.\n\n"
+    )
+    expect leak_lines(printed) == goes_on(700)
+    expect printed.contains("7,200     0  50,000  22,400  21,000         0     13,800\n")
+  })
 }
 
 fn has_stopped(last_seen: Str) -> Text {
-  "  The reserve is 4,000 L.\n  The leak last seen on {last_seen} is taken to have stopped.\n"
+  "The leak last seen on {last_seen} is taken to have stopped."
 }
 
 test "two sound weeks end a leak, and the report says so unless it's mended" with scenarios {
-  (options, lines): (Str, Text) =
-    each(("", has_stopped("2026-01-05")), (" --leak-mended", "  The reserve is 4,000 L.\n"))
+  (options, lines): (Str, Text) = each(("", has_stopped("2026-01-05")), ("--leak-mended", ""))
   house = LongLog {
     guests: repeated([0, 2, 4, 6, 8], 4),
     leaks: [700, 700, 0, 0],
@@ -862,20 +878,31 @@ test "two sound weeks end a leak, and the report says so unless it's mended" wit
     coming_days: 28,
   }
 
-  passages: List<Text> = [
-    "2025-12-22 to 2026-01-05: POSSIBLE LEAK. 9,800 L is missing, or 700 L a day.\n\n",
-    "{lines}  2024 isn't replayed",
-    "7,200     0  30,000  22,400  1,400         0     13,400\n",
-  ]
-  expect_report(house, passages, options)
+  with_long_log(house, options, printed => {
+    expect printed.contains(
+      "2025-12-22 to 2026-01-05: POSSIBLE LEAK. 9,800 L is missing, or 700 L a day.\n\n"
+    )
+    expect leak_lines(printed) == lines
+    expect printed.contains("7,200     0  30,000  22,400  1,400         0     13,400\n")
+  })
 }
 
 test "of two leaks, the plan speaks of the latest" with scenarios {
-  (leaks, lines): (List<Int>, Text) = each(
-    ([700, 0, 0, 500, 0, 0], has_stopped("2026-01-05") + "  2024 isn't"),
-    ([700, 0, 0, 500, 0], goes_on(500)),
-  )
-  expect_report(LongLog { guests: repeated([0, 2, 4, 6, 8], 4), leaks, coming: 2 }, [lines])
+  (leaks, lines): (List<Int>, Text) =
+    each(([700, 0, 0, 500, 0, 0], has_stopped("2026-01-05")), ([700, 0, 0, 500, 0], goes_on(500)))
+  house = LongLog { guests: repeated([0, 2, 4, 6, 8], 4), leaks, coming: 2 }
+  with_long_log(house, printed => { expect leak_lines(printed) == lines })
+}
+
+test "a year whose rain begins too late is named last in the plan, whatever became of a leak"
+    with scenarios {
+  leaks: List<Int> = each([700, 700, 0], [700, 700, 0, 0])
+  house = LongLog { guests: repeated([0, 2, 4, 6, 8], 4), leaks, coming: 8 }
+  with_long_log(house, each("", "--leak-mended"), printed => {
+    expect printed.contains(
+      "\n  2024 isn't replayed, since the rain on 2024-01-19 isn't known.\n\n"
+    )
+  })
 }
 
 fn cautioned(per_guest: Int, loss: Int) -> Text {
@@ -890,12 +917,12 @@ test "an estimate has a caution if a leak may have filled the only quiet weeks" 
     coming: 2,
   }
 
-  expect_report(house, [
-    "Water use, from 16 of 16 measured periods\n{cautioned(51, 562)}",
-    "No measured period suggests a leak.\n\n",
-    "The reserve is 4,000 L.\n\n",
-    "8,000     0  70,000  9,996  55,076         0     12,928\n",
-  ])
+  with_long_log(house, printed => {
+    expect printed.contains("Water use, from 16 of 16 measured periods\n{cautioned(51, 562)}")
+    expect printed.contains("No measured period suggests a leak.\n\n")
+    expect printed.contains("The reserve is 4,000 L.\n\n")
+    expect printed.contains("8,000     0  70,000  9,996  55,076         0     12,928\n")
+  })
 }
 
 test "an estimate has a caution if daily readings cover just one busy week" with scenarios {
@@ -906,19 +933,21 @@ test "an estimate has a caution if daily readings cover just one busy week" with
     coming: 10,
   }
 
-  expect_report(house, [
-    "Water use, from 119 of 119 measured periods\n{cautioned(143, 0)}",
-    "2025-11-20 to 2025-12-01: POSSIBLE LEAK. 2,796 L is missing, or 254 L a day.\n\n",
-    has_stopped("2025-12-01"),
-    "9,050     0  140,000  140,140     0         0      8,910\n",
-  ])
+  with_long_log(house, printed => {
+    expect printed.contains("Water use, from 119 of 119 measured periods\n{cautioned(143, 0)}")
+    expect printed.contains(
+      "2025-11-20 to 2025-12-01: POSSIBLE LEAK. 2,796 L is missing, or 254 L a day.\n\n"
+    )
+    expect leak_lines(printed) == has_stopped("2025-12-01")
+    expect printed.contains("9,050     0  140,000  140,140     0         0      8,910\n")
+  })
 }
 
 test "weeks of 9, 16 and 9 guest nights are enough for an estimate" with scenarios {
-  expect_report(LongLog { guests: [1, 2, 1], visitors: 2, coming: 2 }, [
-    "Water use, from 3 of 3 measured periods\n{cautioned(100, 50)}",
-    "No measured period suggests a leak.\n\n",
-    orders(["Tue 2025-12-16      1  10,000      35,700"]),
-    "25,550     0  10,000  19,600  4,900         0     11,050\n",
-  ])
+  with_long_log(LongLog { guests: [1, 2, 1], visitors: 2, coming: 2 }, printed => {
+    expect printed.contains("Water use, from 3 of 3 measured periods\n{cautioned(100, 50)}")
+    expect printed.contains("No measured period suggests a leak.\n\n")
+    expect printed.contains(orders(["Tue 2025-12-16      1  10,000      35,700"]))
+    expect printed.contains("25,550     0  10,000  19,600  4,900         0     11,050\n")
+  })
 }

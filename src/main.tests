@@ -1,35 +1,14 @@
 // These tests run the real main, and the real Python, on a simulated machine.
 import server/scenarios { CommandResult, run_command, write_file }
-import ./fixtures { date, house_json }
-import ./simulator { Simulator, TrueDay }
-
-// Five weeks with 0, 2, 4, 3 and 6 guests, at 100 liters each and a loss of 40 a day. Another 2,100
-// liters leak out in the fourth.
-const readings = """
-  date,depth_cm
-  2026-04-27,200
-  2026-05-04,197.2
-  2026-05-11,180.4
-  2026-05-18,149.6
-  2026-05-25,104.8
-  2026-06-01,60
-  """
-
-const bookings = """
-  arrive,depart,guests
-  2026-05-04,2026-05-11,2
-  2026-05-11,2026-05-18,4
-  2026-05-18,2026-05-25,3
-  2026-05-25,2026-06-01,6
-  2026-06-01,2026-06-11,8
-  """
-
-const rain = "date,mm\n2024-01-01,0\n2024-12-31,0\n2025-06-03,50\n2026-06-01,0\n"
-const command = "house --today 2026-06-01"
-const mended_command = "{command} --leak-mended"
+import ./end_to_end/houses/june { bookings, command, mended_command, rain, readings, with_june }
+import ./end_to_end/houses/long_log { LongLog, repeated, with_long_log }
+import ./end_to_end/houses/october {
+  October, part_loads, price, two_priced_loads, well_supplied, with_october,
+}
+import ./fixtures { house_json }
 
 // Runs the scene on a machine that has these files in the folder "house".
-fn with_folder(setup: Str, logged: Files, scene: fn()) {
+pub fn with_folder(setup: Str, logged: Files, scene: fn()) {
   scenarios.run(
     main,
     autostart: false,
@@ -42,10 +21,6 @@ fn with_folder(setup: Str, logged: Files, scene: fn()) {
     ],
     scene,
   )
-}
-
-fn with_house(scene: fn()) {
-  with_folder(house_json, Files { readings, bookings, deliveries: "date,liters\n", rain }, scene)
 }
 
 test "the whole report" with scenarios {
@@ -75,7 +50,7 @@ test "the whole report" with scenarios {
       None, in any replayed year.
 
     """
-  with_house(() => {
+  with_june(() => {
     expect run_command(mended_command) == CommandResult { stdout }
   })
 }
@@ -92,7 +67,7 @@ test "a wet year's storm blocks the load, so the dry year's low days are named" 
       No schedule was found that keeps the reserve and fits in every year.
 
     """
-  with_house(() => {
+  with_june(() => {
     write_file("house/rain.csv", rain + "2025-06-02,200\n")
     ended = run_command("{mended_command} --until 2026-06-08")
     expect ended.exit_code == 1 and ended.stdout.contains("Deliveries to order\n  None.")
@@ -101,7 +76,7 @@ test "a wet year's storm blocks the load, so the dry year's low days are named" 
 }
 
 test "a booking for next year doesn't keep last year's drought out of the plan" with scenarios {
-  with_house(() => {
+  with_june(() => {
     write_file("house/cistern.json", house_json.replace(`"tue", "fri"`, `"mon"`))
     write_file("house/rain.csv", rain.replace("2025-06-03,50", "2025-06-03,0\n2024-06-03,50"))
     write_file("house/bookings.csv", bookings + each("", "\n2027-06-05,2027-06-06,1"))
@@ -116,7 +91,7 @@ test "an arranged delivery is counted, with a warning if it may not fit" with sc
     (24_840, "Tue 2026-06-02: 24,840 L.\n"),
     (24_841, "Tue 2026-06-02: 24,841 L. MAY NOT FIT: one year has room for 24,840 L.\n"),
   )
-  with_house(() => {
+  with_june(() => {
     write_file("house/deliveries.csv", "date,liters\n2026-06-02,{amount}")
     printed = run_command(mended_command).stdout
     expect printed.contains(line) and printed.contains("Deliveries to order\n  None.")
@@ -124,7 +99,7 @@ test "an arranged delivery is counted, with a warning if it may not fit" with sc
 }
 
 test "a leak in the latest period is planned for, until it's mended" with scenarios {
-  with_house(() => {
+  with_june(() => {
     write_file("house/readings.csv", readings.replace("06-01,60", "06-01,39"))
     leaking = run_command(command)
     expect leaking.stdout.contains("The leak of 300 L a day is assumed to go on.")
@@ -136,7 +111,7 @@ test "a leak in the latest period is planned for, until it's mended" with scenar
 }
 
 test "a leak that has grown is planned for at its latest rate" with scenarios {
-  with_house(() => {
+  with_june(() => {
     grown = readings.replace("06-01,60", "06-01,4")
     write_file("house/readings.csv", grown + "\n2026-04-20,244.8\n2026-04-13,282.6")
     write_file(
@@ -155,7 +130,7 @@ test "a leak is pointed out and planned for, though its week can't be measured" 
     ("60", "", "2026-05-30,", "300"),                       // A day's rain is unknown.
     ("60", "2026-05-25,17420", "2026-05-26,0.1", "2,789"),  // A drizzle falls on a full tank.
   )
-  with_house(() => {
+  with_june(() => {
     no_earlier_leak = readings.replace("104.8", "125.8")
     write_file("house/readings.csv", no_earlier_leak.replace("06-01,60", "06-01,{depth}"))
     write_file("house/deliveries.csv", "date,liters\n{delivery}")
@@ -167,7 +142,7 @@ test "a leak is pointed out and planned for, though its week can't be measured" 
 }
 
 test "a misreading, and a time that couldn't be measured, are named" with scenarios {
-  with_house(() => {
+  with_june(() => {
     write_file(
       "house/readings.csv",
       readings + "\n2026-04-20,190\n2026-04-13,205.6\n2026-04-06,208.4\n2026-03-01,0",
@@ -198,14 +173,14 @@ test "a gain, a reading that's too high and a year that's left out are named" wi
       "2024 isn't replayed, since the rain on 2024-06-05 isn't known.",
     ),
   )
-  with_house(() => {
+  with_june(() => {
     write_file("house/{file}", text)
     expect run_command(command).stdout.contains("\n  {line}\n")
   })
 }
 
 test "without --today, it's the machine's date" with scenarios {
-  with_house(() => {
+  with_june(() => {
     write_file("house/readings.csv", readings + "\n2027-03-02,50")
     stderr = "cistern: readings.csv: 2027-03-02 is after today, 2027-03-01\n"
     expect run_command("house") == CommandResult { exit_code: 2, stderr }
@@ -219,7 +194,7 @@ test "a bad file is named, and nothing is planned" with scenarios {
     ("rain.csv", rain.replace("mm", "inches"), "rain.csv: "),
     ("readings.csv", readings[..28] + "\n", "can't estimate the use: "),
   )
-  with_house(() => {
+  with_june(() => {
     write_file("house/{file}", text)
     ended = run_command(command)
     expect ended.exit_code == 2 and ended.stdout == ""
@@ -228,51 +203,9 @@ test "a bad file is named, and nothing is planned" with scenarios {
 }
 
 test "a missing folder" with scenarios {
-  with_house(() => {
+  with_june(() => {
     stderr = "cistern: \"x/cistern.json\": no such file or folder\n"
     expect run_command("x") == CommandResult { exit_code: 2, stderr }
-  })
-}
-
-type Depth = Decimal(1)
-
-// A tank of 100 L a centimeter on 5 October 2026, whose log shows 100 L a guest and a loss of 40.
-// Each of `stays` is a row of bookings.csv, and each of `storms` a row of rain.csv.
-data October {
-  reserve: Int,
-  depth_cm: Depth,
-  full_cm: Int = 200,
-  weekdays: Text = `"tue"`,
-  load: Int = 10_000,
-  stays: List<Text>,
-  storms: List<Text> = [],
-  arranged: Text = "",
-  settings: List<Text> = [],  // the tanker's other fields
-}
-
-fn with_october(house: October, check: fn(CommandResult)) {
-  others = house.settings.map(setting => ", {setting}").join("")
-  setup = """
-    \{"shape": \{"box": \{"length_cm": 400, "width_cm": 250, "depth_cm": {house.full_cm}}},
-     "roof_m2": 125, "runoff_percent": 80, "reserve_liters": {house.reserve},
-     "tanker": \{"load_liters": {house.load}, "weekdays": [{house.weekdays}]{others}}}
-    """
-  depths = """
-    date,depth_cm
-    2026-10-02,{house.depth_cm + 13.2}
-    2026-10-03,{house.depth_cm + 12.8}
-    2026-10-04,{house.depth_cm + 8.4}
-    2026-10-05,{house.depth_cm}
-    """
-  past_stays = "arrive,depart,guests\n2026-10-03,2026-10-05,4\n2026-10-04,2026-10-05,4\n"
-  dry_years = "date,mm\n2024-01-01,0\n2024-12-31,0\n2025-12-31,0\n2026-10-04,0\n"
-  with_house(() => {
-    write_file("house/cistern.json", setup)
-    write_file("house/readings.csv", depths)
-    write_file("house/bookings.csv", past_stays + house.stays.join("\n"))
-    write_file("house/deliveries.csv", "date,liters\n{house.arranged}")
-    write_file("house/rain.csv", dry_years + house.storms.join("\n"))
-    check(run_command("house --today 2026-10-05"))
   })
 }
 
@@ -386,31 +319,6 @@ test "a needed load may crowd out a later arranged one, with a warning" with sce
   })
 }
 
-fn price(per_load: Str, per_m3: Str) -> Text {
-  "\"price\": \{\"euros_per_load\": {per_load}, \"euros_per_m3\": {per_m3}}"
-}
-
-// Two whole loads keep this house's reserve.
-fn well_supplied(settings: [Text]) -> October {
-  October {
-    reserve: 3000,
-    depth_cm: 90,
-    stays: ["2026-10-05,2026-10-12,4", "2026-10-12,2026-10-25,14"],
-    storms: ["2024-10-10,60"],
-    settings,
-  }
-}
-
-const two_priced_loads = """
-  Deliveries to order
-    date            loads  liters  least room   euros
-    Tue 2026-10-06      1  10,000      11,440  501.50
-    Tue 2026-10-20      1  10,000      12,400  501.50
-    In all: 2 loads, 20,000 L, 1,003.00 euros.
-
-  Replays
-  """
-
 test "with a price, each order has its cost, and there's a total" with scenarios {
   with_october(well_supplied([price("420.0", "8.15")]), ended => {
     expect ended.stdout.contains(two_priced_loads) and ended.exit_code == 0
@@ -444,10 +352,6 @@ test "a setting that lacks a field is refused by name" with scenarios {
     (`"part_loads": {"least_liters": 1}`, "step_liters"),
   )
   expect_refused(setting, field)
-}
-
-fn part_loads(least: Str, step: Str) -> Text {
-  "\"part_loads\": \{\"least_liters\": {least}, \"step_liters\": {step}}"
 }
 
 test "a bad size for part loads is refused by name" with scenarios {
@@ -714,70 +618,10 @@ test "--m3 goes with the other options" with scenarios {
     2024       3.9   0.0    10.0  4.0   0.2       0.0        9.7
     2025       3.9   5.0    10.0  4.0   0.2       0.0       14.7
     """
-  with_house(() => {
+  with_june(() => {
     write_file("house/readings.csv", readings.replace("06-01,60", "06-01,39"))
     others = "{command} --leak-mended --until 2026-06-05"
     expect_only_replays_differ(run_command(others), run_command("--m3 {others}"), table)
-  })
-}
-
-// A tank of 40,000 L, with 100 L a centimeter, that's logged from 2025-09-01, which is day 0. Its
-// guests truly use 100 L a night, and its steady loss is 50 L a day.
-data LongLog {
-  guests: List<Int>,              // in each logged week
-  leaks: List<Int> = [],          // the liters a day that also go in each of the last weeks
-  visitors: Int = 0,              // more guests, on each week's first night
-  storm: (Int, u8) = (0, 0),      // a day and its millimeters, which should yield 170 L each
-  unlogged: (Int, Int) = (0, 0),  // a day, and the liters that went in without a record
-  read_every: Int = 7,
-  coming: Int,  // guests a night after the last reading
-  coming_days: Int = 98,
-}
-
-fn day(number: Int) -> Date {
-  Date.from_day_number(date("2025-09-01").day_number() + number)
-}
-
-fn repeated(pattern: [Int], count: Int) -> List<Int> {
-  List.filled_by(count * pattern.size, i => pattern[i % pattern.size])
-}
-
-fn LongLog.files(self) -> Files {
-  end = 7 * @guests.size
-  leaked = repeated([0], @guests.size - @leaks.size) + @leaks
-  var tank = Simulator { capacity: 40_000, liters_per_mm: 170, today: day(0), level: 30_000 }
-  tank.dip()
-  for i in 0..end {
-    if i == @unlogged.0 { tank.level += @unlogged.1 }
-    today = TrueDay {
-      guests: @guests[i / 7] + if i % 7 == 0 { @visitors } else { 0 },
-      rain_mm: if i == @storm.0 { @storm.1 } else { 0 },
-      load: if tank.level < 8000 { 10_000 } else { 0 },
-    }
-
-    tank.live(today, 50 + leaked[i / 7])
-    if (i + 1) % @read_every == 0 { tank.dip() }
-  }
-
-  tank.files.bookings += "{day(end)},{day(end + @coming_days)},{@coming}\n"
-  tank.files.rain += "{day(-365)},0\n{day(-1)},0\n"  // The year before was dry.
-  tank.files
-}
-
-const long_log_json = `
-  {
-    "shape": {"box": {"length_cm": 400, "width_cm": 250, "depth_cm": 400}},
-    "roof_m2": 200, "reserve_liters": 4000,
-    "tanker": {"load_liters": 10000, "weekdays": ["tue", "fri"]}
-  }
-  `
-
-// Plans on the day of the last reading, expects no low day, and passes on the report.
-fn with_long_log(house: LongLog, options: Str = "", check: fn(Str)) {
-  with_folder(long_log_json, house.files(), () => {
-    ended = run_command("house --today {day(7 * house.guests.size)} {options}")
-    expect ended.stderr == "" and ended.exit_code == 0
-    check(ended.stdout)
   })
 }
 

@@ -1,11 +1,12 @@
-// These tests run the real main, and the real Python, on a simulated machine.
+// The tests in end_to_end/ run the real main, and the real Python, on a simulated machine.
 import server/scenarios { CommandResult, run_command, write_file }
+import ./fixtures { house_json }
 import ./end_to_end/houses/june { bookings, command, mended_command, rain, readings, with_june }
 import ./end_to_end/houses/long_log { LongLog, repeated, with_long_log }
 import ./end_to_end/houses/october {
   October, part_loads, price, two_priced_loads, well_supplied, with_october,
 }
-import ./fixtures { house_json }
+import ./end_to_end/passages { orders }
 
 // Runs the scene on a machine that has these files in the folder "house".
 pub fn with_folder(setup: Str, logged: Files, scene: fn()) {
@@ -98,87 +99,6 @@ test "an arranged delivery is counted, with a warning if it may not fit" with sc
   })
 }
 
-test "a leak in the latest period is planned for, until it's mended" with scenarios {
-  with_june(() => {
-    write_file("house/readings.csv", readings.replace("06-01,60", "06-01,39"))
-    leaking = run_command(command)
-    expect leaking.stdout.contains("The leak of 300 L a day is assumed to go on.")
-    expect leaking.exit_code == 1 and leaking.stdout.contains("8,000  3,400")
-
-    mended = run_command(mended_command)
-    expect mended.exit_code == 0 and mended.stdout.contains("8,000   400")
-  })
-}
-
-test "a leak that has grown is planned for at its latest rate" with scenarios {
-  with_june(() => {
-    grown = readings.replace("06-01,60", "06-01,4")
-    write_file("house/readings.csv", grown + "\n2026-04-20,244.8\n2026-04-13,282.6")
-    write_file(
-      "house/bookings.csv",
-      bookings + "\n2026-04-20,2026-04-27,6\n2026-04-13,2026-04-20,5",
-    )
-    printed = run_command(command).stdout
-    expect printed.contains("2026-05-18 to 2026-06-01: POSSIBLE LEAK. 7,700 L is missing")
-    expect printed.contains("The leak of 800 L a day is assumed to go on.")
-  })
-}
-
-test "a leak is pointed out and planned for, though its week can't be measured" with scenarios {
-  (depth, delivery, rainfall, per_day) = each(
-    ("0", "", "", "1,157"),                                 // The leak empties the tank.
-    ("60", "", "2026-05-30,", "300"),                       // A day's rain is unknown.
-    ("60", "2026-05-25,17420", "2026-05-26,0.1", "2,789"),  // A drizzle falls on a full tank.
-  )
-  with_june(() => {
-    no_earlier_leak = readings.replace("104.8", "125.8")
-    write_file("house/readings.csv", no_earlier_leak.replace("06-01,60", "06-01,{depth}"))
-    write_file("house/deliveries.csv", "date,liters\n{delivery}")
-    write_file("house/rain.csv", rain + rainfall)
-    printed = run_command(command).stdout
-    expect printed.contains("2026-05-25 to 2026-06-01: POSSIBLE LEAK. At least ")
-    expect printed.contains("The leak of {per_day} L a day is assumed to go on.")
-  })
-}
-
-test "a misreading, and a time that couldn't be measured, are named" with scenarios {
-  with_june(() => {
-    write_file(
-      "house/readings.csv",
-      readings + "\n2026-04-20,190\n2026-04-13,205.6\n2026-04-06,208.4\n2026-03-01,0",
-    )
-    printed = run_command(command).stdout
-    expect printed.contains("2026-04-20: the reading looks 1,280 L too low.")
-    expect printed.contains(
-      "2026-03-01 to 2026-04-06: not measured, since the tank may have run dry."
-    )
-  })
-}
-
-test "a gain, a reading that's too high and a year that's left out are named" with scenarios {
-  (file, text, line) = each(
-    (
-      "readings.csv",
-      readings + "\n2026-04-20,150",
-      "2026-04-20 to 2026-04-27: 5,280 L more than expected. Is a delivery or rain not logged?",
-    ),
-    (
-      "readings.csv",
-      readings + "\n2026-04-20,220\n2026-04-13,205.6\n2026-04-06,208.4",
-      "2026-04-20: the reading looks 1,720 L too high.",
-    ),
-    (
-      "rain.csv",
-      rain + "2024-06-05,",
-      "2024 isn't replayed, since the rain on 2024-06-05 isn't known.",
-    ),
-  )
-  with_june(() => {
-    write_file("house/{file}", text)
-    expect run_command(command).stdout.contains("\n  {line}\n")
-  })
-}
-
 test "without --today, it's the machine's date" with scenarios {
   with_june(() => {
     write_file("house/readings.csv", readings + "\n2027-03-02,50")
@@ -207,11 +127,6 @@ test "a missing folder" with scenarios {
     stderr = "cistern: \"x/cistern.json\": no such file or folder\n"
     expect run_command("x") == CommandResult { exit_code: 2, stderr }
   })
-}
-
-// The report's table of orders, with just these rows.
-fn orders(rows: [Str]) -> Text {
-  "Deliveries to order\n  date            loads  liters  least room\n  {rows.join("\n  ")}\n\n"
 }
 
 test "a load isn't spent on the reserve if guests would then go without" with scenarios {
@@ -625,119 +540,6 @@ test "--m3 goes with the other options" with scenarios {
   })
 }
 
-// What a long log's plan says after its reserve, apart from naming years that aren't replayed.
-fn leak_lines(printed: Str) -> Text {
-  rest = printed.cut_text("  The reserve is 4,000 L.").1 else panic("there's no reserve")
-  lines = rest.cut_text("\n\n").0.split_text("\n  ").list()
-  lines[1..].filter(line => not line.contains("isn't replayed")).join("\n")
-}
-
-fn goes_on(per_day: Int) -> Text {
-  "The leak of {per_day} L a day is assumed to go on.\n"
-    + "Once it's mended, plan again with --leak-mended, or these loads may not fit."
-}
-
-test "one thirsty week doesn't drop a running leak from the plan" with scenarios {
-  house = LongLog {
-    guests: repeated([0, 2, 4, 6, 8], 6) + repeated([2], 4) + repeated([12], 6),
-    leaks: repeated([200], 5) + [360] + repeated([200], 4),
-    coming: 12,
-  }
-
-  with_long_log(house, printed => {
-    expect printed.contains(
-      "2026-03-30 to 2026-04-27: POSSIBLE LEAK. 5,404 L is missing, or 193 L a day.\n"
-    )
-    expect printed.contains(
-      "2026-05-04 to 2026-05-11: POSSIBLE LEAK. 2,121 L is missing, or 303 L a day.\n\n"
-    )
-    expect leak_lines(printed) == goes_on(303)
-    expect printed.contains("10,880     0  160,000  123,480  34,300         0     13,100\n")
-  })
-}
-
-test "one storm doesn't drop a running leak from the plan" with scenarios {
-  house = LongLog {
-    guests: repeated([0, 2, 4, 6, 8], 4) + repeated([2], 6),
-    leaks: repeated([400], 6),
-    storm: (177, 80),
-    unlogged: (177, 1600),
-    coming: 8,
-  }
-
-  with_long_log(house, printed => {
-    expect printed.contains(
-      "2026-01-19 to 2026-02-23: POSSIBLE LEAK. 13,685 L is missing, or 391 L a day.\n\n"
-    )
-    expect leak_lines(printed) == goes_on(391)
-    expect printed.contains("24,900     0  110,000  79,968  43,708         0     11,224\n")
-  })
-}
-
-test "water that wasn't logged doesn't drop a running leak from the plan" with scenarios {
-  house = LongLog {
-    guests: repeated([0, 2, 4, 6, 8], 4) + repeated([8], 4),
-    leaks: repeated([400], 4),
-    unlogged: (161, 6000),
-    coming: 8,
-  }
-
-  with_long_log(house, printed => {
-    expect printed.contains(
-      "2026-01-19 to 2026-02-02: POSSIBLE LEAK. 5,600 L is missing, or 400 L a day.\n"
-    )
-    expect printed.contains("2026-02-09: the reading looks 2,800 L too low.\n\n")
-    expect leak_lines(printed) == goes_on(400)
-    expect printed.contains("8,000     0  120,000  78,400  44,100         0      5,500\n")
-  })
-}
-
-test "one sound week doesn't end a leak" with scenarios {
-  house = LongLog {
-    guests: repeated([0, 2, 4, 6, 8], 4),
-    leaks: [700, 700, 0],
-    coming: 8,
-    coming_days: 28,
-  }
-
-  with_long_log(house, printed => {
-    expect printed.contains(
-      "2025-12-29 to 2026-01-12: POSSIBLE LEAK. 9,800 L is missing, or 700 L a day.\n\n"
-    )
-    expect leak_lines(printed) == goes_on(700)
-    expect printed.contains("7,200     0  50,000  22,400  21,000         0     13,800\n")
-  })
-}
-
-fn has_stopped(last_seen: Str) -> Text {
-  "The leak last seen on {last_seen} is taken to have stopped."
-}
-
-test "two sound weeks end a leak, and the report says so unless it's mended" with scenarios {
-  (options, lines): (Str, Text) = each(("", has_stopped("2026-01-05")), ("--leak-mended", ""))
-  house = LongLog {
-    guests: repeated([0, 2, 4, 6, 8], 4),
-    leaks: [700, 700, 0, 0],
-    coming: 8,
-    coming_days: 28,
-  }
-
-  with_long_log(house, options, printed => {
-    expect printed.contains(
-      "2025-12-22 to 2026-01-05: POSSIBLE LEAK. 9,800 L is missing, or 700 L a day.\n\n"
-    )
-    expect leak_lines(printed) == lines
-    expect printed.contains("7,200     0  30,000  22,400  1,400         0     13,400\n")
-  })
-}
-
-test "of two leaks, the plan speaks of the latest" with scenarios {
-  (leaks, lines): (List<Int>, Text) =
-    each(([700, 0, 0, 500, 0, 0], has_stopped("2026-01-05")), ([700, 0, 0, 500, 0], goes_on(500)))
-  house = LongLog { guests: repeated([0, 2, 4, 6, 8], 4), leaks, coming: 2 }
-  with_long_log(house, printed => { expect leak_lines(printed) == lines })
-}
-
 test "a year whose rain begins too late is named last in the plan, whatever became of a leak"
     with scenarios {
   leaks: List<Int> = each([700, 700, 0], [700, 700, 0, 0])
@@ -746,52 +548,5 @@ test "a year whose rain begins too late is named last in the plan, whatever beca
     expect printed.contains(
       "\n  2024 isn't replayed, since the rain on 2024-01-19 isn't known.\n\n"
     )
-  })
-}
-
-fn cautioned(per_guest: Int, loss: Int) -> Text {
-  "  Each guest uses {per_guest} L a night.\n  The steady loss is {loss} L a day.\n"
-    + "  With few busy or few quiet periods, one leak or misreading could make these far off.\n\n"
-}
-
-test "an estimate has a caution if a leak may have filled the only quiet weeks" with scenarios {
-  house = LongLog {
-    guests: [2, 3, 2, 3] + repeated([9, 10, 11, 12], 3),
-    leaks: repeated([400], 4) + repeated([0], 12),
-    coming: 2,
-  }
-
-  with_long_log(house, printed => {
-    expect printed.contains("Water use, from 16 of 16 measured periods\n{cautioned(51, 562)}")
-    expect printed.contains("No measured period suggests a leak.\n\n")
-    expect printed.contains("The reserve is 4,000 L.\n\n")
-    expect printed.contains("8,000     0  70,000  9,996  55,076         0     12,928\n")
-  })
-}
-
-test "an estimate has a caution if daily readings cover just one busy week" with scenarios {
-  house = LongLog {
-    guests: repeated([2], 12) + [10, 2, 2, 2, 2],
-    leaks: [800, 0, 0, 0, 0],
-    read_every: 1,
-    coming: 10,
-  }
-
-  with_long_log(house, printed => {
-    expect printed.contains("Water use, from 119 of 119 measured periods\n{cautioned(143, 0)}")
-    expect printed.contains(
-      "2025-11-20 to 2025-12-01: POSSIBLE LEAK. 2,796 L is missing, or 254 L a day.\n\n"
-    )
-    expect leak_lines(printed) == has_stopped("2025-12-01")
-    expect printed.contains("9,050     0  140,000  140,140     0         0      8,910\n")
-  })
-}
-
-test "weeks of 9, 16 and 9 guest nights are enough for an estimate" with scenarios {
-  with_long_log(LongLog { guests: [1, 2, 1], visitors: 2, coming: 2 }, printed => {
-    expect printed.contains("Water use, from 3 of 3 measured periods\n{cautioned(100, 50)}")
-    expect printed.contains("No measured period suggests a leak.\n\n")
-    expect printed.contains(orders(["Tue 2025-12-16      1  10,000      35,700"]))
-    expect printed.contains("25,550     0  10,000  19,600  4,900         0     11,050\n")
   })
 }

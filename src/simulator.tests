@@ -24,8 +24,10 @@ pub data Simulator {
   files: Files = empty_files,
 }
 
-// Logs this morning's reading.
-pub fn Simulator.dip(edit self) { @files.readings += "{@today},{F64(@level) / 100.0}\n" }
+// Logs this morning's reading, which is `error` liters too high.
+pub fn Simulator.dip(edit self, error: Int = 0) {
+  @files.readings += "{@today},{F64(@level + error) / 100.0}\n"
+}
 
 // Goes on to the next morning. `loss` includes any leak.
 pub fn Simulator.live(edit self, day: TrueDay, loss: Int) {

@@ -1,5 +1,7 @@
 // The days that are chosen for whole loads, and deliveries that are already arranged.
-import server/scenarios { run_command, write_file }
+import server/scenarios { CommandResult, run_command, write_file }
+import /src/logbook { Files }
+import /src/main { with_folder }
 import ./houses/june { mended_command, rain, with_june }
 import ./houses/october { October, with_october }
 import ./passages { orders }
@@ -138,5 +140,69 @@ test "a needed load may crowd out a later arranged one, with a warning" with sce
     expect ended.stdout.contains(orders(["Tue 2026-10-06      1   6,000      13,840"]))
     expect ended.stdout.contains("15,000 L. MAY NOT FIT: one year has room for 11,200 L.\n")
     expect ended.exit_code == 0
+  })
+}
+
+test "an old reading, the tanker's notice and its listed dates all shape the plan" with scenarios {
+  setup = `
+    {
+      "shape": {"box": {"length_cm": 400, "width_cm": 250, "depth_cm": 200}},
+      "roof_m2": 125, "runoff_percent": 80, "reserve_liters": 3000,
+      "tanker": {"load_liters": 10000, "notice_days": 2, "weekdays": ["tue", "fri"],
+                 "also_on": ["2026-10-11"], "not_on": ["2026-10-20"]}
+    }
+    `
+  files = Files {
+    readings: "date,depth_cm\n2026-10-02,73.2\n2026-10-03,72.8\n2026-10-04,68.4\n2026-10-05,60\n",
+    bookings: """
+      arrive,depart,guests
+      2026-10-03,2026-10-05,4
+      2026-10-04,2026-10-05,4
+      2026-10-05,2026-10-26,8
+      """,
+    deliveries: "date,liters\n",
+    rain: """
+      date,mm
+      2024-01-01,0
+      2024-10-14,20
+      2024-12-31,0
+      2025-12-31,0
+      2026-10-06,5
+      2026-10-07,0
+      """,
+  }
+
+  stdout = """
+    Water use, from 3 of 3 measured periods
+      Each guest uses 100 L a night.
+      The steady loss is 40 L a day.
+      With few busy or few quiet periods, one leak or misreading could make these far off.
+
+    Leaks
+      No measured period suggests a leak.
+
+    Plan for 2026-10-05 to 2026-10-25
+      The last reading was 6,000 L, in a tank of 20,000 L.
+      The reserve is 3,000 L.
+
+    Deliveries to order
+      date            loads  liters  least room
+      Sun 2026-10-11      1  10,000      18,540
+      Fri 2026-10-16      1  10,000      10,740
+
+    Replays with those deliveries, in liters
+      rain of  start   rain  tanker     use  loss  overflow  remaining
+      2024     6,000  2,500  20,000  16,800   840         0     10,860
+      2025     6,000    500  20,000  16,800   840         0      8,860
+
+    Days below the reserve
+      date            lowest  guests lack  with the rain of
+      Fri 2026-10-09   2,300            0  every year
+      Sat 2026-10-10   1,460            0  every year
+      No schedule was found that keeps the reserve and fits in every year.
+
+    """
+  with_folder(setup, files, () => {
+    expect run_command("house --today 2026-10-08") == CommandResult { exit_code: 1, stdout }
   })
 }

@@ -181,3 +181,117 @@ test "of two leaks, the plan speaks of the latest" with scenarios {
   house = LongLog { guests: repeated([0, 2, 4, 6, 8], 4), leaks, coming: 2 }
   with_long_log(house, printed => { expect leak_lines(printed) == lines })
 }
+
+test "a mended leak is still pointed out, but isn't planned for" with scenarios {
+  stdout = """
+    Water use, from 20 of 22 measured periods
+      Each guest uses 100 L a night.
+      The steady loss is 50 L a day.
+
+    Leaks
+      2026-01-19 to 2026-02-02: POSSIBLE LEAK. 9,800 L is missing, or 700 L a day.
+
+    Plan for 2026-02-02 to 2026-02-28
+      The last reading was 15,300 L, in a tank of 40,000 L.
+      The reserve is 4,000 L.
+      2024 isn't replayed, since the rain on 2024-02-02 isn't known.
+
+    Deliveries to order
+      date            loads  liters  least room
+      Fri 2026-02-13      1  10,000      34,050
+      Fri 2026-02-27      1  10,000      35,950
+
+    Replays with those deliveries, in liters
+      rain of   start  rain  tanker     use   loss  overflow  remaining
+      2025     15,300     0  20,000  21,600  1,350         0     12,350
+
+    Days below the reserve
+      None, in any replayed year.
+
+    """
+  house = LongLog { guests: repeated([0, 2, 4, 6, 8], 4) + [8, 8], leaks: [700, 700], coming: 8 }
+  with_long_log(house, "--leak-mended --until 2026-02-28", printed => { expect printed == stdout })
+}
+
+test "a leak in a week of unknown rain is planned for at the least that it took" with scenarios {
+  stdout = """
+    Water use, from 20 of 20 measured periods
+      Each guest uses 100 L a night.
+      The steady loss is 50 L a day.
+
+    Leaks
+      2026-01-19 to 2026-01-26: POSSIBLE LEAK. At least 3,500 L is missing, or 500 L a day.
+      2026-01-19 to 2026-01-26: not measured, since rain.csv doesn't cover it.
+
+    Plan for 2026-01-26 to 2026-02-15
+      The last reading was 10,350 L, in a tank of 40,000 L.
+      The reserve is 4,000 L.
+      The leak of 500 L a day is assumed to go on.
+      Once it's mended, plan again with --leak-mended, or these loads may not fit.
+      2024 isn't replayed, since the rain on 2024-01-26 isn't known.
+
+    Deliveries to order
+      date            loads  liters  least room
+      Fri 2026-01-30      1  10,000      34,250
+      Fri 2026-02-06      1  10,000      32,300
+
+    Replays with those deliveries, in liters
+      rain of   start  rain  tanker     use    loss  overflow  remaining
+      2025     10,350     0  20,000  12,600  11,550         0      6,200
+
+    Days below the reserve
+      None, in any replayed year.
+
+    """
+  house = LongLog {
+    guests: repeated([0, 2, 4, 6, 8], 4) + [4],
+    leaks: [500],
+    blank_rain: 143,
+    coming: 6,
+    coming_days: 21,
+  }
+
+  with_long_log(house, printed => { expect printed == stdout })
+}
+
+test "an overflow, a high reading and a gain are named, and none is taken for a leak"
+    with scenarios {
+  stdout = """
+    Water use, from 21 of 24 measured periods
+      Each guest uses 100 L a night.
+      The steady loss is 50 L a day.
+
+    Leaks
+      No measured period suggests a leak.
+      2025-10-20: the reading looks 2,000 L too high.
+      2025-12-15 to 2025-12-22: 3,000 L more than expected. Is a delivery or rain not logged?
+      2025-09-01 to 2025-09-08: not measured, since rain may have overflowed.
+
+    Plan for 2026-02-23 to 2026-03-15
+      The last reading was 14,350 L, in a tank of 40,000 L.
+      The reserve is 4,000 L.
+      2024 isn't replayed, since the rain on 2024-02-23 isn't known.
+
+    Deliveries to order
+      date            loads  liters  least room
+      Fri 2026-03-06      1  10,000      35,000
+
+    Replays with those deliveries, in liters
+      rain of   start  rain  tanker     use   loss  overflow  remaining
+      2025     14,350     0  10,000  16,800  1,050         0      6,500
+
+    Days below the reserve
+      None, in any replayed year.
+
+    """
+  house = LongLog {
+    guests: repeated([0, 2, 4, 6, 8], 5),
+    storm: (2, 100),
+    misread: (49, 2000),
+    unlogged: (107, 3000),
+    coming: 8,
+    coming_days: 21,
+  }
+
+  with_long_log(house, printed => { expect printed == stdout })
+}

@@ -1,5 +1,7 @@
 // The replays in cubic meters.
 import server/scenarios { CommandResult, run_command, write_file }
+import /src/logbook { Files }
+import /src/main { with_folder }
 import ./houses/june { command, readings, with_june }
 import ./houses/october { October, part_loads, price, with_october }
 
@@ -149,5 +151,63 @@ test "--m3 goes with the other options" with scenarios {
     write_file("house/readings.csv", readings.replace("06-01,60", "06-01,39"))
     others = "{command} --leak-mended --until 2026-06-05"
     expect_only_replays_differ(run_command(others), run_command("--m3 {others}"), table)
+  })
+}
+
+test "the whole report with --m3, for a house that needs no delivery" with scenarios {
+  setup = `
+    {
+      "shape": {"box": {"length_cm": 400, "width_cm": 250, "depth_cm": 200}},
+      "roof_m2": 125, "runoff_percent": 80, "reserve_liters": 3000,
+      "tanker": {"load_liters": 10000, "weekdays": ["tue", "fri"]}
+    }
+    `
+  files = Files {
+    readings: "date,depth_cm\n2026-10-02,83.2\n2026-10-03,82.8\n2026-10-04,78.4\n2026-10-05,70\n",
+    bookings: """
+      arrive,depart,guests
+      2026-10-03,2026-10-05,4
+      2026-10-04,2026-10-05,4
+      2026-10-05,2026-10-11,5
+      """,
+    deliveries: "date,liters\n",
+    rain: """
+      date,mm
+      2024-01-01,0
+      2024-10-06,12.3
+      2024-12-31,0
+      2025-10-07,3.7
+      2025-12-31,0
+      2026-10-04,0
+      """,
+  }
+
+  stdout = """
+    Water use, from 3 of 3 measured periods
+      Each guest uses 100 L a night.
+      The steady loss is 40 L a day.
+      With few busy or few quiet periods, one leak or misreading could make these far off.
+
+    Leaks
+      No measured period suggests a leak.
+
+    Plan for 2026-10-05 to 2026-10-10
+      The last reading was 7,000 L, in a tank of 20,000 L.
+      The reserve is 3,000 L.
+
+    Deliveries to order
+      None.
+
+    Replays with those deliveries, in m3
+      rain of  start  rain  tanker  use  loss  overflow  remaining
+      2024       7.0   1.2     0.0  3.0   0.2       0.0        5.0
+      2025       7.0   0.4     0.0  3.0   0.2       0.0        4.2
+
+    Days below the reserve
+      None, in any replayed year.
+
+    """
+  with_folder(setup, files, () => {
+    expect run_command("house --today 2026-10-05 --m3") == CommandResult { stdout }
   })
 }

@@ -1,6 +1,8 @@
 // Files and settings from which no plan is made.
 import server/scenarios { CommandResult, run_command, write_file }
 import /src/fixtures { house_json }
+import /src/logbook { Files }
+import /src/main { with_folder }
 import ./houses/june { bookings, command, rain, readings, with_june }
 import ./houses/october { part_loads, price, well_supplied, with_october }
 
@@ -61,4 +63,38 @@ test "a bad size for part loads is refused by name" with scenarios {
   (setting, field) =
     each((part_loads(bad, "1"), "least_liters"), (part_loads("1", bad), "step_liters"))
   expect_refused(setting, field)
+}
+
+test "a reading that's above the overflow by more than the dipstick's error is refused"
+    with scenarios {
+  setup = `
+    {
+      "shape": {"upright_cylinder": {"diameter_cm": 300, "depth_cm": 200}},
+      "roof_m2": 125, "runoff_percent": 80, "reserve_liters": 3000, "dipstick_error_cm": 2,
+      "tanker": {"load_liters": 5000, "weekdays": ["tue", "fri"]}
+    }
+    `
+  files = Files {
+    readings: """
+      date,depth_cm
+      2026-09-01,202.5
+      2026-10-02,73.2
+      2026-10-03,72.8
+      2026-10-04,68.4
+      2026-10-05,60
+      """,
+    bookings: """
+      arrive,depart,guests
+      2026-10-03,2026-10-05,4
+      2026-10-04,2026-10-05,4
+      2026-10-05,2026-10-12,4
+      """,
+    deliveries: "date,liters\n",
+    rain: "date,mm\n2024-01-01,0\n2024-12-31,0\n2025-12-31,0\n2026-10-04,0\n",
+  }
+
+  stderr = "cistern: readings.csv: 202.5 cm on 2026-09-01 is above the overflow\n"
+  with_folder(setup, files, () => {
+    expect run_command("house --today 2026-10-05") == CommandResult { exit_code: 2, stderr }
+  })
 }

@@ -14,6 +14,8 @@ pub data LongLog {
   visitors: Int = 0,              // more guests, on each week's first night
   storm: (Int, u8) = (0, 0),      // a day and its millimeters, which should yield 170 L each
   unlogged: (Int, Int) = (0, 0),  // a day, and the liters that went in without a record
+  misread: (Int, Int) = (0, 0),   // a day, and the liters by which its reading is too high
+  blank_rain: Int? = none,        // a day whose rain isn't logged
   read_every: Int = 7,
   coming: Int,  // guests a night after the last reading
   coming_days: Int = 98,
@@ -46,11 +48,14 @@ fn LongLog.files(self) -> Files {
     today = TrueDay {
       guests: @guests[i / 7] + if i % 7 == 0 { @visitors } else { 0 },
       rain_mm: if i == @storm.0 { @storm.1 } else { 0 },
+      is_rain_blank: i == @blank_rain,
       load: if tank.level < 8000 { 10_000 } else { 0 },
     }
 
     tank.live(today, 50 + leaked[i / 7])
-    if (i + 1) % @read_every == 0 { tank.dip() }
+    if (i + 1) % @read_every == 0 {
+      tank.dip(if i + 1 == @misread.0 { @misread.1 } else { 0 })
+    }
   }
 
   tank.files.bookings += "{day(end)},{day(end + @coming_days)},{@coming}\n"

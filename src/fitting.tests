@@ -1,24 +1,23 @@
-import ./water { Flows, Tank }
+import ./drawn { Drawn, House, Small }
+import ./water { Flows }
 
-type Small = Int where 0 <= it <= 40
 type Step = Int where 1 <= it <= 30
-data Drawn { most: Small, arranged: Small, demand: Small, loss: Small, rains: [Small; 2] }
 
-// A tank of 100 liters, with a reserve of 20 and loads of 30.
-fn drawn_outlook(level: Small, days: [Drawn]) -> Outlook {
-  years = [0, 1].map(year => {
-    days.map(day => {
-      Flows {
-        rain: 3 * day.rains[year],
-        delivered: day.arranged,
-        demand: 2 * day.demand,
-        loss: day.loss,
-      }
-    })
-  })
+// A day, and the most that's wished for on it.
+data Wished { day: Drawn, most: Small }
 
-  max_loads = List.filled(days.size, u8(2))
-  Outlook { tank: Tank { capacity: 100, level }, reserve: 20, load: 30, max_loads, years }
+// A house with loads of 30. The fitter cuts its sums off at the tank's 100 liters, which a drawn
+// day's rain, or its demand and loss, would never reach. So this scales both to as much as 120.
+fn harsh_outlook(level: Small, days: [Wished]) -> Outlook {
+  var made = House { level, load: 30, days: days.map(it => it.day) }.outlook()
+  for edit year in made.years {
+    for edit day in year {
+      day.rain *= 3
+      day.demand *= 2
+    }
+  }
+
+  made
 }
 
 // The lack and shortfall in the real replays, or none if an order doesn't fit.
@@ -30,7 +29,7 @@ fn replayed(outlook: Outlook, liters: [Liters]) -> (Int, Int)? {
     for i, day in water.replay(outlook.tank, flows).days {
       if liters[i] > 0 and day.overflow > 0 { return none }
       lack += day.unmet
-      shortfall += day.unmet + max(20 - day.end, 0)
+      shortfall += day.unmet + max(outlook.reserve - day.end, 0)
     }
   }
 
@@ -39,8 +38,8 @@ fn replayed(outlook: Outlook, liters: [Liters]) -> (Int, Int)? {
 
 test "an order takes the most that leaves room for a later one's least" {
   (least, first, second) = each((0, 30, 25), (30, 25, 30))
-  quiet = Drawn { most: 0, arranged: 0, demand: 0, loss: 0, rains: [0, 0] }
-  outlook = drawn_outlook(40, [quiet, Drawn { ..quiet, rains: [0, 1] }])
+  quiet = Drawn { max_loads: 2, arranged: 0, demand: 0, loss: 0, rains: [0, 0] }
+  outlook = House { level: 40, load: 30, days: [quiet, Drawn { ..quiet, rains: [0, 3] }] }.outlook()
   var fitter = Fitter(outlook, PartLoads { least_liters: 5, step_liters: 10 })
   fitted = fitter.fitted([Wish { least: 5, most: 30 }, Wish { least, most: 30 }])
   expect fitted.orders == [first, second]
@@ -50,9 +49,9 @@ test "whatever is wished for, the orders fit, and come to what the real replays 
   level: Small,
   least_liters: Step,
   step_liters: Step,
-  days: List<Drawn>,
+  days: List<Wished>,
 ) {
-  outlook = drawn_outlook(level, days)
+  outlook = harsh_outlook(level, days)
   var fitter = Fitter(outlook, PartLoads { least_liters, step_liters })
   least = each(0, least_liters, 40)
   fitted = fitter.fitted(days.map(day => Wish { least: min(least, day.most), most: day.most }))
@@ -63,9 +62,9 @@ test "whatever is wished for, the orders fit, and come to what the real replays 
 
 test "orders that fit are kept, and grow until one more liter wouldn't" (
   level: Small,
-  days: List<Drawn>,
+  days: List<Wished>,
 ) {
-  outlook = drawn_outlook(level, days)
+  outlook = harsh_outlook(level, days)
   var fitter = Fitter(outlook, PartLoads { least_liters: 1, step_liters: 1 })
   before = fitter.fitted(days.map(day => Wish { least: 0, most: day.most })).orders
   after = fitter.fitted(before.map(least => Wish { least, most: 60 * least.sign() })).orders

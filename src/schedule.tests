@@ -1,47 +1,15 @@
 import random
-import ./moves { Move }
-import ./water { Flows, Liters, Tank }
-
-type Small = Int where 0 <= it <= 40
-type Loads = u8 where it <= 4
-data Drawn { max_loads: Loads, arranged: Small, demand: Small, loss: Small, rains: [Small; 2] }
-
-// Returns each day's shortfall over both years, or none if a load doesn't fit. With a reserve of 0,
-// that's what the guests lack.
-fn model(level: Int, days: [Drawn], orders: [Liters], reserve: Int = 20) -> List<Int>? {
-  var short = List.filled(days.size, 0)
-  for year in 0..2 {
-    var liters = level
-    for i, day in days {
-      liters += day.rains[year] + day.arranged + orders[i]
-      if liters > 100 and orders[i] > 0 { return none }
-      liters = max(min(liters, 100) - day.loss, 0) - day.demand
-      short[i] += max(reserve - liters, 0)
-      liters = max(liters, 0)
-    }
-  }
-
-  short
-}
-
-fn drawn_outlook(level: Small, load: Small, days: [Drawn], reserve: Small = 20) -> Outlook {
-  years = [0, 1].map(year => {
-    days.map(day => {
-      Flows { rain: day.rains[year], delivered: day.arranged, demand: day.demand, loss: day.loss }
-    })
-  })
-
-  max_loads = days.map(day => u8(day.max_loads))
-  Outlook { tank: Tank { capacity: 100, level }, reserve, load, max_loads, years }
-}
+import ./drawn { Drawn, House, Small }
+import ./water { Liters }
 
 test "loads fit, low days are named, and no further load would cure one" (
   level: Small,
   load: Small,
   days: List<Drawn>,
 ) {
-  chosen = plan(drawn_outlook(level, load, days))
-  short = model(level, days, chosen.orders) else panic("a load doesn't fit")
+  house = House { level, load, days }
+  chosen = plan(house.outlook())
+  short = house.shortfalls(chosen.orders) else panic("a load doesn't fit")
   low = chosen.low_days(20)
   expect low == List.filled_by(days.size, i => i).filter(i => short[i] > 0)
 
@@ -49,24 +17,28 @@ test "loads fit, low days are named, and no further load would cure one" (
     if chosen.orders[i] == day.max_loads * load { continue }
     var more = copy chosen.orders
     more[i] += load
-    if model(level, days, more) is some(after) { expect low.all(at => after[at] > 0) }
+    if house.shortfalls(more) is some(after) { expect low.all(at => after[at] > 0) }
   }
 }
 
-fn expect_no_load_could_wait(level: Int, load: Int, days: [Drawn], orders: [Liters], reserve: Int) {
-  short = model(level, days, orders, reserve) else panic("a load doesn't fit")
+fn expect_no_load_could_wait(house: House, orders: [Liters]) {
+  short = house.shortfalls(orders) else panic("a load doesn't fit")
   for day, amount in orders {
     if amount == 0 { continue }
-    for later in day + 1..=days.size {  // A load that's put off past the end is canceled.
-      var other = copy orders
-      other[day] -= load
-      if later < days.size {
-        if other[later] == days[later].max_loads * load { continue }
-        other[later] += load
-      }
+    part = amount % house.load
+    for size in [part, house.load].filter(it => 0 < it <= amount) {
+      for later in day + 1..=orders.size {  // A load that's put off past the end is canceled.
+        var other = copy orders
+        other[day] -= size
+        if later < orders.size {
+          if other[later].ceil_div(house.load) == house.days[later].max_loads { continue }
+          if size == part and other[later] % house.load > 0 { continue }
+          other[later] += size
+        }
 
-      if model(level, days, other, reserve) is some(after) {
-        expect any i, liters in after { liters > short[i] }
+        if house.shortfalls(other) is some(after) {
+          expect any i, liters in after { liters > short[i] }
+        }
       }
     }
   }
@@ -77,27 +49,8 @@ test "no load could be put off or canceled without leaving some day shorter" (
   load: Small,
   days: List<Drawn>,
 ) {
-  expect_no_load_could_wait(level, load, days, plan(drawn_outlook(level, load, days)).orders, 20)
-}
-
-// Six weeks with a weekly tanker and a few storms. Here, far more often than in days that are drawn
-// one by one, a load that helps the reserve can take the room of one that the guests need.
-fn stormy_weeks(edit rng: random.Rng) -> List<Drawn> {
-  var days = List<Drawn>()
-  for _ in 0..6 {
-    demand = 2 + rng.below(5)
-    for weekday in 0..7 {
-      var rains: [Small; 2] = [0, 0]
-      for edit rain in rains {
-        if rng.below(20) == 0 { rain = 25 + rng.below(16) }
-      }
-
-      max_loads: Loads = if weekday == 1 { 1 } else { 0 }
-      days.push(Drawn { max_loads, arranged: 0, demand, loss: rng.below(2), rains })
-    }
-  }
-
-  days
+  house = House { level, load, days }
+  expect_no_load_could_wait(house, plan(house.outlook()).orders)
 }
 
 test "guests lack no more than they would with no reserve, and still no load could wait" (
@@ -105,13 +58,12 @@ test "guests lack no more than they would with no reserve, and still no load cou
 ) {
   var rng = random.new(seed)
   for _ in 0..50 {
-    level = rng.below(41)
-    reserve = 1 + rng.below(40)
-    days = stormy_weeks(edit rng)
-    lacks = [reserve, 0].map(asked => {
-      orders = plan(drawn_outlook(level, 40, days, asked)).orders
-      expect_no_load_could_wait(level, 40, days, orders, asked)
-      (model(level, days, orders, reserve: 0) else panic("a load doesn't fit")).sum()
+    house = drawn.stormy_house(edit rng)
+    lacks = [house, House { ..house, reserve: 0 }].map(asked => {
+      orders = plan(asked.outlook()).orders
+      expect_no_load_could_wait(asked, orders)
+      (lack, _) = asked.outcome(orders) else panic("a load doesn't fit")
+      lack
     })
 
     expect lacks[0] <= lacks[1]
@@ -127,10 +79,8 @@ test "a plan that serves the guests stays, and any other becomes the least short
   var tried = 0
   for seed in List.filled_by(10_000, i => i) + rare {
     var rng = random.new(seed)
-    level = rng.below(41)
-    reserve = 1 + rng.below(40)
-    days = stormy_weeks(edit rng)
-    outlook = drawn_outlook(level, 40, days, reserve)
+    house = drawn.stormy_house(edit rng)
+    outlook = house.outlook()
     allowed = plan(Outlook { ..outlook, reserve: 0 }).lack()
     chosen = plan(outlook)
     reserved = whole_search.least_short(outlook)
@@ -140,30 +90,24 @@ test "a plan that serves the guests stays, and any other becomes the least short
     }
 
     tried += 1
+    days = house.days
     for weeks in 0..64 {  // Each bit says whether one of the six weeks gets its load.
       orders =
         List.filled_by(days.size, i => Liters(40 * (days[i].max_loads & u8(weeks >> (i / 7)))))
-      lack = model(level, days, orders, reserve: 0) else continue
-      short = model(level, days, orders, reserve) else continue
-      expect lack.sum() > allowed or short.sum() >= chosen.shortfall(reserve)
+      (lack, short) = house.outcome(orders) else continue
+      expect lack > allowed or short >= chosen.shortfall(house.reserve)
     }
   }
 
   expect tried >= 30
 }
 
-// A drawn house whose tanker sells part loads.
-data House { level: Small, reserve: Small, load: Small, sold: PartLoads, days: List<Drawn> }
-
-fn House.outlook(self) -> Outlook {
-  Outlook { ..drawn_outlook(@level, @load, @days, @reserve), part_loads: @sold }
-}
-
 // Every size of load, from the least to a whole one.
 fn House.sizes(self) -> List<Int> {
+  sold = @sold else return [@load]
   var all = List<Int>()
-  for size in @sold.least_liters..@load {
-    if (size - @sold.least_liters) % @sold.step_liters == 0 { all.push(size) }
+  for size in sold.least_liters..@load {
+    if (size - sold.least_liters) % sold.step_liters == 0 { all.push(size) }
   }
 
   all + [Int(@load)]
@@ -174,14 +118,6 @@ fn House.amounts(self, day: Int) -> List<Int> {
   var all: List<Int> = [0]
   for whole in 0..@days[day].max_loads { all += @sizes().map(size => whole * @load + size) }
   all
-}
-
-fn House.shortfalls(self, orders: [Liters]) -> List<Int>? { model(@level, @days, orders, @reserve) }
-
-// The lack and the shortfall in all, or none if an order doesn't fit.
-fn House.outcome(self, orders: [Liters]) -> (Int, Int)? {
-  lacks = try model(@level, @days, orders, 0)
-  (lacks.sum(), (try @shortfalls(orders)).sum())
 }
 
 fn expect_no_worse_for_part_loads(house: House, orders: [Liters]) {
@@ -214,34 +150,12 @@ fn House.is_only_cut_for_room(self, orders: [Liters]) -> Bool {
   true
 }
 
-fn expect_no_load_could_grow_or_wait(house: House, orders: [Liters]) {
-  expect house.is_only_cut_for_room(orders)
-  short = house.shortfalls(orders) else panic("a load doesn't fit")
-  for day, amount in orders {
-    expect house.amounts(day).has(amount)
-    part = amount % house.load
-    for size in [part, house.load].filter(it => 0 < it <= amount) {
-      for later in day + 1..=orders.size {  // A load that's put off past the end is canceled.
-        var other = copy orders
-        other[day] -= size
-        if later < orders.size {
-          if other[later].ceil_div(house.load) == house.days[later].max_loads { continue }
-          if size == part and other[later] % house.load > 0 { continue }
-          other[later] += size
-        }
-
-        if house.shortfalls(other) is some(after) {
-          expect any i, liters in after { liters > short[i] }
-        }
-      }
-    }
-  }
-}
-
 fn expect_rules_for_part_loads(house: House) {
   orders = plan(house.outlook()).orders
   expect_no_worse_for_part_loads(house, orders)
-  expect_no_load_could_grow_or_wait(house, orders)
+  for day, amount in orders { expect house.amounts(day).has(amount) }
+  expect house.is_only_cut_for_room(orders)
+  expect_no_load_could_wait(house, orders)
 }
 
 type Load = Small where it > 0
@@ -258,20 +172,10 @@ test "part loads keep to their rules on any days" (
   expect_rules_for_part_loads(House { level, reserve, load, sold, days })
 }
 
-fn stormy_house(seed: u64) -> House {
-  var rng = random.new(seed)
-  sold = PartLoads { least_liters: 5 + rng.below(25), step_liters: 1 + rng.below(15) }
-  House {
-    level: rng.below(41),
-    reserve: rng.below(41),
-    load: 40,
-    sold,
-    days: stormy_weeks(edit rng),
-  }
-}
-
 test "part loads keep to their rules in stormy weeks" (seed: u64) {
-  for i in 0..5 { expect_rules_for_part_loads(stormy_house(seed +% u64(i))) }
+  for i in 0..5 {
+    expect_rules_for_part_loads(drawn.stormy_house_with_part_loads(seed +% u64(i)))
+  }
 }
 
 // Tries every order from that day on. Returns the least shortfall and then the fewest loads, among
@@ -299,8 +203,9 @@ fn House.best(self, edit orders: List<Liters>, from: Int, allowed: Int) -> (Int,
 test "with part loads, a short season gets the least shortfall, and then the fewest loads" {
   var tried = 0
   for seed in 0..150 {
-    var house = stormy_house(u64(seed))
-    house.sold.step_liters = 7 + seed % 9  // Finer steps would make too many schedules to try.
+    var house = drawn.stormy_house_with_part_loads(u64(seed))
+    edit sold = house.sold else panic("it has part loads")
+    sold.step_liters = 7 + seed % 9  // Finer steps would make too many schedules to try.
     chosen = plan(house.outlook())
     whole = plan(Outlook { ..house.outlook(), part_loads: none })
     allowed = min(whole.lack(), plan(Outlook { ..house.outlook(), reserve: 0 }).lack())
@@ -314,31 +219,4 @@ test "with part loads, a short season gets the least shortfall, and then the few
   }
 
   expect tried >= 75
-}
-
-test "a move's preview agrees with replaying all of it" (seed: u64) {
-  house = stormy_house(seed)
-  outlook = house.outlook()
-  start = whole_search.with_early_loads(outlook)
-  orders = start.orders
-  short = house.shortfalls(orders) else panic("a load doesn't fit")
-  days: List<Int?> = [none, 1, 8, 15, 22, 29, 36]
-  for from in days {
-    for to in days {
-      var other = copy orders
-      if from is some(day) {
-        if other[day] < 15 { continue }
-        other[day] -= 15
-      }
-
-      if to is some(day) { other[day] += 15 }
-
-      effect = Move { size: 15, from, to }.preview(start, outlook)
-      expect effect.map(it => (start.lack() + it.lack, short.sum() + it.shortfall))
-        == house.outcome(other)
-      after = house.shortfalls(other) else continue
-      expect effect?.first_shorter
-        == List.filled_by(short.size, i => i).find_where(i => after[i] > short[i])
-    }
-  }
 }

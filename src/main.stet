@@ -61,7 +61,7 @@ fn run(options: Options) -> u8 {
     report.estimate(rates, history),
     report.findings(findings.joined, history),
     report.assumptions(coming, leak),
-    report.booked(coming, plan),
+    report.arranged(coming, plan),
     report.proposed(coming, plan, house.tanker.price),
     report.replays(coming, plan, if options.m3 { :m3 } else { :liters }),
     report.low_days(coming, plan),

@@ -2,6 +2,7 @@
 import time { Date }
 import unicode
 import zone
+import ./figures { is_plan_for }
 import ./forecast { Forecast }
 import ./leaks { Finding, Status }
 import ./periods { History }
@@ -9,7 +10,6 @@ import ./plans { Plan }
 import ./price { Euros, Price }
 import ./rounding
 import ./usage { Usage }
-import ./water { Liters }
 
 pub fn estimate(rates: Usage, history: History) -> Text {
   var lines: List<Text> = [
@@ -75,19 +75,8 @@ pub fn assumptions(coming: Forecast, leak: Status?) -> Text {
   section("Plan for {coming.dates[0]} to {coming.dates[coming.dates.size - 1]}", lines)
 }
 
-// What the sections below rely on: the plan is sound for this forecast, each of its days has a
-// date, and every year has the same arranged deliveries.
-pub spec fn is_plan_for(coming: Forecast, plan: Plan) -> Bool {
-  years = coming.outlook.years
-  plans.is_sound(plan, coming.outlook)
-    and coming.dates.size == plan.orders.size
-    and every year in years {
-      every i, day in year { day.delivered == years[0][i].delivered }
-    }
-}
-
 // The deliveries that the owner has already arranged. Unlike proposed ones, they may not fit.
-pub fn booked(coming: Forecast, plan: Plan) -> Text {
+pub fn arranged(coming: Forecast, plan: Plan) -> Text {
   proved require is_plan_for(coming, plan)
 
   var lines = List<Text>()
@@ -100,11 +89,12 @@ pub fn booked(coming: Forecast, plan: Plan) -> Text {
   if lines.is_empty() { "" } else { section("Deliveries already arranged", lines) }
 }
 
+// This is the only wording that has a claim, since a warning mustn't be lost in printing.
 fn room_warning(coming: Forecast, plan: Plan, day: Int, amount: Int) -> Text {
   proved require amount > 0
-  claim result.is_empty() == fits_every_year(coming, plan, day, amount)
+  claim result.is_empty() == figures.fits_every_year(coming, plan, day, amount)
 
-  room = least_room(coming, plan, day)
+  room = figures.least_room(coming, plan, day)
   if amount > room { ". MAY NOT FIT: one year has room for {liters(room)}" } else { "" }
 }
 
@@ -116,14 +106,14 @@ pub fn proposed(coming: Forecast, plan: Plan, prices: Price?) -> Text {
   if has_parts { rows[0].push("part load") }
   if prices is not none { rows[0].push("euros") }
   for day, date in coming.dates {
-    order = order_on(coming, plan, day) else continue
+    order = figures.order_on(coming, plan, day) else continue
     var cells = row(with_weekday(date), [order.loads, order.liters, order.room])
     if has_parts {
       cells.push(if order.part > 0 { order.part.with_commas() } else { "-" })
     }
 
     if prices is some(asked) {
-      cells.push(euros(cost_of(order.liters, coming.outlook.load, asked)))
+      cells.push(euros(figures.cost_of(order.liters, coming.outlook.load, asked)))
     }
 
     rows.push(cells)
@@ -133,122 +123,12 @@ pub fn proposed(coming: Forecast, plan: Plan, prices: Price?) -> Text {
   if rows.size == 1 { return section(title, ["None."]) }
   var lines = aligned(rows)
   if prices is some(asked) {
-    all = bill(coming, plan, asked)
+    all = figures.bill(coming, plan, asked)
     loads = all.loads.with_noun("load")
     lines.push("In all: {loads}, {liters(all.liters)}, {euros(all.cost)} euros.")
   }
 
   section(title, lines)
-}
-
-data Bill { loads: Int = 0, liters: Int = 0, cost: Euros = 0 }
-
-fn bill(coming: Forecast, plan: Plan, prices: Price) -> Bill {
-  proved require is_plan_for(coming, plan)
-  claim result.loads == plan.orders.sum(amount => loads_in(amount, coming.outlook.load))
-  claim result.liters == plan.orders.sum()
-  claim result.cost.units
-    == plan.orders.sum(amount => cents_for(amount, coming.outlook.load, prices))
-
-  var all = Bill {}
-  for amount in plan.orders {
-    all.loads += amount.ceil_div(coming.outlook.load)
-    all.liters += amount
-    all.cost += cost_of(amount, coming.outlook.load, prices)
-  }
-
-  all
-}
-
-// What one day's order costs, if a whole load is `load`.
-fn cost_of(amount: Liters, load: Liters, prices: Price) -> Euros {
-  claim result.units == cents_for(amount, load, prices)
-
-  whole = prices.of_load(load) * (amount / load)
-  if amount % load > 0 { whole + prices.of_load(amount % load) } else { whole }
-}
-
-spec fn cents_for(amount: Int, load: Int, prices: Price) -> Int {
-  (count, part) = (loads_in(amount, load), part_in(amount, load))
-  whole = prices.cents_for(load)
-  if part == 0 { count * whole } else { (count - 1) * whole + prices.cents_for(part) }
-}
-
-// How many loads an order comes in, counting a part load as one.
-spec fn loads_in(amount: Int, load: Int) -> Int {
-  if load == 0 { 0 } else { amount / load + Int(part_in(amount, load) > 0) }
-}
-
-spec fn part_in(amount: Int, load: Int) -> Int {
-  if load == 0 { 0 } else { amount % load }
-}
-
-// This goes from the loads back to the liters, so it can't share a slip in splitting an order.
-spec fn liters_in(count: Int, part: Int, load: Int) -> Int {
-  if part == 0 { count * load } else { (count - 1) * load + part }
-}
-
-data Order { loads: Int, liters: Liters, room: Int, part: Int }
-
-fn order_on(coming: Forecast, plan: Plan, day: Int) -> Order? {
-  proved require is_plan_for(coming, plan)
-  claim (result?.loads else 0) == loads_in(plan.orders[day], coming.outlook.load)
-  claim (result?.part else 0) == part_in(plan.orders[day], coming.outlook.load)
-
-  // The loads that are shown make up the day's liters, and the tanker can bring them.
-  claim liters_in(result?.loads else 0, result?.part else 0, coming.outlook.load)
-    == plan.orders[day]
-  claim if result is some(order) {
-    0 < order.loads <= coming.outlook.max_loads[day]
-      and if order.part > 0 {
-        coming.outlook.part_loads is some(sold) and sold.sells(order.part, coming.outlook.load)
-      }
-  }
-
-  // The owner is told to order just the water that was replayed, and the room shown holds it along
-  // with that day's arranged deliveries.
-  claim if result is some(order) {
-    every year, replay in plan.replays {
-      coming.outlook.years[year][day].delivered + order.liters
-        == replay.days[day].delivered
-        <= order.room
-    }
-  }
-
-  // The room shown is the most that fits.
-  claim if result is some(order) {
-    fits_every_year(coming, plan, day, order.room)
-      and not fits_every_year(coming, plan, day, order.room + 1)
-  }
-
-  amount = plan.orders[day]
-  if amount == 0 { return none }
-  Order {
-    loads: amount.ceil_div(coming.outlook.load),
-    liters: amount,
-    room: least_room(coming, plan, day),
-    part: coming.outlook.part_load_in(amount),
-  }
-}
-
-// The room that's left for deliveries after that day's rain, in the year that has the least.
-fn least_room(coming: Forecast, plan: Plan, day: Int) -> Int {
-  // An amount is within the room just when it would spill in no year.
-  claim result >= 0 and every amount: Int {
-    if amount > 0 {
-      (amount <= result) == fits_every_year(coming, plan, day, amount)
-    }
-  }
-
-  fullest = plan.replays.map(replay => replay.days[day].start + replay.days[day].rain).max()
-    else panic("a forecast has a year")
-  max(coming.outlook.tank.capacity - fullest, 0)
-}
-
-spec fn fits_every_year(coming: Forecast, plan: Plan, day: Int, amount: Int) -> Bool {
-  every replay in plan.replays {
-    replay.days.get(day) is some(it) and it.start + it.rain + amount <= coming.outlook.tank.capacity
-  }
 }
 
 pub type Unit = liters | m3
@@ -277,7 +157,7 @@ pub fn low_days(coming: Forecast, plan: Plan) -> Text {
 
   var rows: List<List<Text>> = [["date", "lowest", "guests lack", "with the rain of"]]
   for day in plan.low_days(coming.outlook.reserve) {
-    worst = worst_of(plan, day, coming.outlook.reserve)
+    worst = figures.worst_of(plan, day, coming.outlook.reserve)
     years = worst.low_replays.map(i => "{coming.years[i]}")
     which = if years.size == coming.years.size { "every year" } else { years.join(" ") }
     rows.push(row(with_weekday(coming.dates[day]), [worst.lowest, worst.unmet]) + [which])
@@ -287,31 +167,6 @@ pub fn low_days(coming: Forecast, plan: Plan) -> Text {
   if rows.size == 1 { return section(title, ["None, in any replayed year."]) }
   advice = "No schedule was found that keeps the reserve and fits in every year."
   section(title, aligned(rows, last: :left) + [advice])
-}
-
-// The least water and the most that guests lack, and the positions of the replays that are low.
-data Worst { lowest: Int, unmet: Int, low_replays: List<Int> }
-
-fn worst_of(plan: Plan, day: Int, reserve: Liters) -> Worst {
-  require every replay in plan.replays { 0 <= day < replay.days.size }
-
-  // No year is worse than the owner is told, and some year is that bad.
-  claim every replay in plan.replays {
-    replay.days[day].end >= result.lowest and replay.days[day].unmet <= result.unmet
-  }
-
-  claim any replay in plan.replays { replay.days[day].end == result.lowest }
-  claim any replay in plan.replays { replay.days[day].unmet == result.unmet }
-  claim every i, replay in plan.replays {
-    result.low_replays.has(i) == (replay.days[day].end < reserve or replay.days[day].unmet > 0)
-  }
-
-  days = plan.replays.map(replay => replay.days[day])
-  Worst {
-    lowest: days.map(it => it.end).min() else panic("a forecast has a year"),
-    unmet: days.map(it => it.unmet).max() else panic("a forecast has a year"),
-    low_replays: List.filled_by(days.size, i => i).filter(i => plans.is_low(days[i], reserve)),
-  }
 }
 
 fn row(label: Str, amounts: [Int]) -> List<Text> {

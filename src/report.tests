@@ -61,7 +61,7 @@ test "that day's rain counts against an arranged delivery's room" {
   var rains: List<Liters> = [0, 0, 0]
   rains[each(0..3)] = storm
   coming = one_day(10, rains, arranged: 60)
-  expect booked(coming, schedule.plan(coming.outlook))
+  expect arranged(coming, schedule.plan(coming.outlook))
     == "Deliveries already arranged\n  Tue 2026-06-02: 60 L.{warning}\n"
 }
 

@@ -51,11 +51,11 @@ pub spec fn Tanker.can_come(self, date: Date, today: Date) -> Bool {
     and (@also_on.has(date) or any day in @weekdays { Int(day) + 1 == date.weekday() })
 }
 
-// How many loads could be ordered today for that date, if `booked` are already coming on it.
-pub fn Tanker.free_loads(self, date: Date, today: Date, booked: Size) -> u8 {
-  claim result == if @can_come(date, today) { max(@loads_per_day - booked, 0) } else { 0 }
+// How many loads could be ordered today for that date, if `arranged` are already coming on it.
+pub fn Tanker.free_loads(self, date: Date, today: Date, arranged: Size) -> u8 {
+  claim result == if @can_come(date, today) { max(@loads_per_day - arranged, 0) } else { 0 }
 
   runs = @weekdays.has(Weekday.all[date.weekday() - 1]) or @also_on.has(date)
   if not runs or @not_on.has(date) or time.days_between(today, date) < @notice_days { return 0 }
-  u8(max(Int(@loads_per_day) - booked, 0))
+  u8(max(Int(@loads_per_day) - arranged, 0))
 }

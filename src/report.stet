@@ -2,6 +2,7 @@
 import time { Date }
 import unicode
 import zone
+import ./caution
 import ./figures { is_plan_for }
 import ./forecast { Forecast }
 import ./leaks { Finding, Status }
@@ -17,7 +18,7 @@ pub fn estimate(rates: Usage, history: History) -> Text {
     "The steady loss is {liters(rates.loss)} a day.",
   ]
   measured = history.measured()
-  if usage.is_fragile(measured) {
+  if caution.is_needed(measured) {
     lines.push(
       "With few busy or few quiet periods, one leak or misreading could make these far off."
     )

@@ -137,12 +137,10 @@ pub type Unit = liters | m3
 pub fn replays(coming: Forecast, plan: Plan, unit: Unit) -> Text {
   proved require is_plan_for(coming, plan)
 
-  var rows: List<List<Text>> = [
-    ["rain of", "start", "rain", "tanker", "use", "loss", "overflow", "remaining"],
-  ]
+  var rows: List<List<Text>> = [["rain of"]]
+  for column in rounding.Column.all { rows[0].push(column.name) }
   for i, replay in plan.replays {
-    all = replay.totals
-    amounts = [all.start, all.rain, all.delivered, all.used, all.lost, all.overflow, all.remaining]
+    amounts = rounding.row_of(replay.totals)
     year = "{coming.years[i]}"
     rows.push(match unit {
       :liters => row(year, amounts)

@@ -1,13 +1,29 @@
 // Rounds a replay's totals to tenths of a cubic meter, so that they still add up.
+import ./water { Totals }
 
-// Liters of start, rain and tanker, and then of use, loss, overflow and remaining.
+// Columns give way in this order. Those that are the same in every year come last, since they
+// should look alike in each row.
+pub type Varies = by_year | if_tank_runs_dry | not_at_all
+
+// The report's columns, from left to right. What comes in has to equal the rest.
+pub table Column | comes_in: Bool | varies: Varies {
+  start          | true           | :not_at_all
+  rain           | true           | :by_year
+  tanker         | true           | :not_at_all
+  use            | false          | :if_tank_runs_dry
+  loss           | false          | :if_tank_runs_dry
+  overflow       | false          | :by_year
+  remaining      | false          | :by_year
+}
+
+// The liters in each column.
 pub type Row = [Int; 7]
 
-pub const tenth = 100  // of a cubic meter, in liters
+pub fn row_of(all: Totals) -> Row {
+  [all.start, all.rain, all.delivered, all.used, all.lost, all.overflow, all.remaining]
+}
 
-// Which columns give way first. Rain, overflow and remaining vary by year anyway. Use and loss only
-// vary if the tank runs dry, and start and tanker never do, so those should look alike in each row.
-const turn: [Int; 7] = [2, 0, 2, 1, 1, 0, 0]
+pub const tenth = 100  // of a cubic meter, in liters
 
 // Each amount goes to the nearest tenth, but for the fewest that must go the other way to add up.
 pub fn to_tenths(exact: Row) -> Row {
@@ -23,14 +39,16 @@ pub fn to_tenths(exact: Row) -> Row {
     decreases surplus(shown).abs()
 
     column = next_to_give_way(exact, shown) else panic("only rounding can leave a surplus")
-    shown[column] += if shown[column] < exact[column] { tenth } else { -tenth }
+    at = Int(column)
+    shown[at] += if shown[at] < exact[at] { tenth } else { -tenth }
   }
 
   shown
 }
 
 spec fn adds_up(row: Row) -> Bool {
-  row[0] + row[1] + row[2] == row[3] + row[4] + row[5] + row[6]
+  [start, rain, tanker, use, loss, overflow, remaining] = row
+  start + rain + tanker == use + loss + overflow + remaining
 }
 
 fn all_nearest(exact: Row) -> Row {
@@ -42,17 +60,24 @@ fn all_nearest(exact: Row) -> Row {
   nearest
 }
 
-// Chooses among the columns whose rounding added to the row's error.
-fn next_to_give_way(exact: Row, shown: Row) -> Int? {
+// Chooses among the columns whose rounding added to the row's error. Of those that vary the most,
+// it takes the amount that's nearest to a half, and the rightmost of a tie.
+fn next_to_give_way(exact: Row, shown: Row) -> Column? {
   claim if adds_up(exact) and not adds_up(shown) { result is not none }
 
-  [6, 5, 4, 3, 2, 1, 0]
-    .filter(i => {
-      added = if i < 3 { shown[i] - exact[i] } else { exact[i] - shown[i] }
-      added.sign() == surplus(shown).sign()
-    })
-    .min_by(i => (turn[i], -(shown[i] - exact[i]).abs()))
+  Column.all
+    .filter(column => column.error(exact, shown).sign() == surplus(shown).sign())
+    .min_by(column => (Int(column.varies), -column.error(exact, shown).abs(), -Int(column)))
+}
+
+// What rounding this column added to the row's surplus.
+fn Column.error(self, exact: Row, shown: Row) -> Int {
+  added = shown[Int(self)] - exact[Int(self)]
+  if @comes_in { added } else { -added }
 }
 
 // How much more water came in than is accounted for.
-fn surplus(row: Row) -> Int { row[0] + row[1] + row[2] - row[3] - row[4] - row[5] - row[6] }
+fn surplus(row: Row) -> Int {
+  [start, rain, tanker, use, loss, overflow, remaining] = row
+  start + rain + tanker - use - loss - overflow - remaining
+}

@@ -64,6 +64,9 @@
 - Each past year since the first known rain is replayed, or named because a day's rain is unknown.
   A replay that catches up with the present starts its rain again. A plan is refused if it needs
   more days of past rain than are known.
+- Where `--m3` has to round an amount the other way, rain, overflow and remaining go first, since
+  they vary by year, then use and loss, and last start and tanker. Within each group it's the amount
+  nearest to a half, and the rightmost of a tie.
 
 ### The orders
 - The search puts rule 7 first, then the least shortfall, added up over days and years, and then,

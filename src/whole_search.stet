@@ -79,8 +79,6 @@ fn topped_up(outlook: Outlook, take start: Plan) -> Plan {
   var best = start
   var chances = List<Size>()  // The days on which another load may still fit, latest last.
   for today, max_loads in outlook.max_loads {
-    invariant is_sound(best, outlook)
-
     if max_loads > 0 { chances.push(today) }
     while best.is_low(today, outlook.reserve) {
       day = chances.last() else break

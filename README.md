@@ -96,7 +96,7 @@ cistern.json describes the house:
 
 ## Make a plan
 Run `tmp/main FOLDER`. The plan runs from the last reading to the last booked night. The exit code
-is 1 if any day falls below the reserve, and 2 if no plan could be made. The options can be combined:
+is 1 if any day falls below the reserve, and 2 if no plan could be made. You can combine options:
 - `--today DATE` plans as if it were that date, and not the machine's.
 - `--until DATE` ends the plan on that date.
 - `--leak-mended` leaves the latest leak out of the plan. Otherwise it's planned for until the
@@ -140,6 +140,8 @@ is 1 if any day falls below the reserve, and 2 if no plan could be made. The opt
 - A file can't be a link to another folder, though the whole folder can be a link.
 
 ## The finer points
+A period is the time from one reading to the next. It's measured unless its rain is unknown, or the
+tank may have overflowed or run dry in it.
 
 ### When the estimate has a caution
 The estimate has a caution if one leak or misreading could decide it, for either of two reasons:
@@ -163,8 +165,8 @@ though the tank then spends longer below the reserve.
 
 ### Part loads and prices
 If the tanker sells part loads, a load may be cut where a whole one has no room. The plan of whole
-loads stays unless that leaves guests with more water or the tank less short. If it has a price, the
-orders have their cost. Deliveries that you've already arranged aren't priced or counted.
+loads stays unless that leaves guests with more water or the tank less short. If you give a price,
+the orders have their cost. Deliveries that you've already arranged aren't priced or counted.
 
     Deliveries to order
       date            loads  liters  least room  part load   euros
@@ -173,8 +175,8 @@ orders have their cost. Deliveries that you've already arranged aren't priced or
 
 "Loads" and "liters" include the part load, so that order is for 6,000 L and 3,690 L.
 
-Shortfall counts before the number of trips, whatever they cost. So where the reserve can't be kept,
-a small `least_liters` can mean many trips. To try for fewer, raise it.
+Staying near the reserve counts before the number of trips, whatever they cost. So where the reserve
+can't be kept, a small `least_liters` can mean many trips. To try for fewer, raise it.
 
 ### Cubic meters
 With `--m3`, the example's replays begin like this:
